@@ -1,0 +1,19 @@
+import ./descriptions { describe }
+
+test "a rate starts exactly at its threshold" {
+  living = [9, 10, 15, 16].map(points => Part.living.rate_for(points))
+  mobility = [7, 8, 13, 14].map(points => Part.mobility.rate_for(points))
+  expect living == [:nothing, :lower, :lower, :higher]
+  expect mobility == [:nothing, :lower, :lower, :higher]
+}
+
+test "each activity has five different descriptions, and the first scores nothing" {
+  for activity in Activity.all {
+    expect Set.of(Level.all.map(level => describe(activity, level))).size == 5
+    expect activity.points(:a) == 0
+  }
+}
+
+test "getting around has three activities" {
+  expect Part.mobility.activities() == [:walking, :stairs, :journeys]
+}
