@@ -1,0 +1,121 @@
+// The documents and statements in a case.
+import json { Json }
+import time
+import ./scheme { Activity, Level }
+
+// Something that the claimant brought, such as a doctor's letter or a carer's diary.
+pub data Document { key id: Int, title: Text, author: Text = "", date: time.Date? = none }
+
+pub type Source = claimant | document(id: Int) | assessor | adviser
+
+pub table When | phrase: Str {
+  good_days    | "good days"
+  bad_days     | "bad days"
+  most_days    | "most days"
+}
+
+// `level` and `when` are the adviser's reading of the words: what they describe, and on which days.
+pub data Statement {
+  key id: Int,
+  activity: Activity,
+  source: Source,
+  words: Text,
+  page: Text = "",
+  level: Level,
+  when: When,
+}
+
+pub type NoSuchDocument {}
+
+pub type Evidence {
+  pub readonly documents: List<Document>,
+  pub readonly statements: List<Statement>,
+}
+  // No statement cites a document that isn't in the case.
+  // allow(slow-guard): A case has a few dozen statements.
+  claim every statement in @statements { has_source(@documents, statement.source) }
+  // allow(slow-guard): A case has a few documents.
+  claim every i in 0..@documents.size {
+    every j in 0..i { @documents[i].id != @documents[j].id }
+  }
+  // allow(slow-guard): A case has a few dozen statements.
+  claim every i in 0..@statements.size {
+    every j in 0..i { @statements[i].id != @statements[j].id }
+  }
+
+pub Evidence is Json
+
+pub fn Evidence.new() -> Evidence { Evidence { documents: [], statements: [] } }
+
+fn has_source(documents: [Document], source: Source) -> Bool {
+  :document(id) = source else return true
+  documents.any(document => document.id == id)
+}
+
+pub table is_from_claimant(source: Source) -> Bool {
+  :claimant or :document(_) => true
+  :assessor or :adviser     => false
+}
+
+// Adds a document, or replaces the one that has its id.
+pub fn Evidence.put_document(edit self, take document: Document) {
+  match @documents.find_where(other => other.id == document.id) {
+    some(position) => @documents[position] = document
+    none => @documents.push(document)
+  }
+}
+
+// Removes a document, and the statements that were taken from it.
+pub fn Evidence.remove_document(edit self, id: Int) {
+  claim @statements == (old @statements).filter(statement => statement.source != :document(id))
+
+  position = @documents.find_where(document => document.id == id) else return
+  @statements.retain(statement => statement.source != :document(id))
+  _ = @documents.remove(position)
+}
+
+// Adds a statement, or replaces the one that has its id.
+pub fn Evidence.put_statement(edit self, take statement: Statement) {
+  claim succeeds == has_source(old @documents, old statement.source)
+
+  if not has_source(@documents, statement.source) { fail NoSuchDocument {} }
+  match @statements.find_where(other => other.id == statement.id) {
+    some(position) => @statements[position] = statement
+    none => @statements.push(statement)
+  }
+}
+
+pub fn Evidence.remove_statement(edit self, id: Int) {
+  @statements.retain(statement => statement.id != id)
+}
+
+pub fn Evidence.about(self, activity: Activity) -> List<Statement> {
+  @statements.filter(statement => statement.activity == activity)
+}
+
+pub fn Evidence.taken_from(self, document_id: Int) -> List<Statement> {
+  @statements.filter(statement => statement.source == :document(document_id))
+}
+
+// Documents are cited as E1, E2 and so on, in the order that they were added.
+pub data Exhibit { key number: Int, document: Document }
+
+pub fn Exhibit.label(self) -> Text { "E{@number}" }
+
+pub fn Evidence.exhibits(self) -> List<Exhibit> {
+  List.filled_by(@documents.size, i => Exhibit { number: i + 1, document: @documents[i] })
+}
+
+// It's none for a source that isn't a document.
+pub fn Evidence.exhibit_for(self, source: Source) -> Exhibit? {
+  claim if result is some(exhibit) {
+    source == :document(exhibit.document.id)
+      and @documents.get(exhibit.number - 1) == exhibit.document
+  }
+
+  claim if source is :document(_) and has_source(@documents, source) { result is not none }
+
+  :document(id) = source else return none
+  position = try @documents.find_where(document => document.id == id)
+  Exhibit { number: position + 1, document: @documents[position] }
+}
