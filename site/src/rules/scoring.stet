@@ -1,0 +1,81 @@
+// Compares the decision with the claimant's account, and adds up the points.
+import ./activity_set { ActivitySet }
+import ./case { Case }
+import ./scheme { Activity, Level, Part, Points }
+
+// A finding for which the claimant's account gives a higher description than the decision did.
+pub data Dispute { key activity: Activity, awarded: Level, claimed: Level }
+
+pub fn dispute_over(case: Case, activity: Activity) -> Dispute? {
+  entry = case.entry(activity)
+  awarded = try entry.awarded
+  claimed = try entry.account.counted()
+  if claimed.is_above(awarded) { Dispute { activity, awarded, claimed } } else { none }
+}
+
+// The points that winning a dispute would add. The new description replaces the awarded one.
+pub fn gain(case: Case, activity: Activity) -> Points {
+  dispute = dispute_over(case, activity) else return 0
+  activity.points(dispute.claimed) - activity.points(dispute.awarded)
+}
+
+// The points that the decision gave and the account doesn't bear out, which a tribunal could take.
+pub fn at_risk(case: Case, activity: Activity) -> Points {
+  counted = case.entry(activity).account.counted() else return 0
+  max(awarded_points(case, activity) - activity.points(counted), 0)
+}
+
+pub fn awarded_points(case: Case, activity: Activity) -> Points {
+  activity.points(case.entry(activity).awarded else return 0)
+}
+
+// A part's total means nothing until all of its points have been entered.
+pub fn is_scored(case: Case, part: Part) -> Bool {
+  Activity.all.all(activity => activity.part != part or case.entry(activity).awarded is not none)
+}
+
+pub fn disputed(case: Case, part: Part) -> ActivitySet {
+  ActivitySet.where_true(
+    activity => activity.part == part and dispute_over(case, activity) is not none
+  )
+}
+
+// The disputes that the adviser has kept in the appeal.
+pub fn chosen(case: Case, part: Part) -> ActivitySet {
+  open = disputed(case, part)
+  ActivitySet.where_true(activity => open.has(activity) and not case.entry(activity).is_left_out)
+}
+
+pub fn awarded_total(case: Case, part: Part) -> Int {
+  part_sum(part, activity => awarded_points(case, activity))
+}
+
+pub fn total_at_risk(case: Case, part: Part) -> Int {
+  part_sum(part, activity => at_risk(case, activity))
+}
+
+// The part's points if the disputes over `won` succeed, and the other findings stand.
+pub fn total_if_won(case: Case, part: Part, won: ActivitySet) -> Int {
+  claim result == rescored(case, part, won)
+
+  part_sum(part, activity => {
+    awarded_points(case, activity) + if won.has(activity) { gain(case, activity) } else { 0 }
+  })
+}
+
+fn part_sum(part: Part, points: pure fn(Activity) -> Int) -> Int {
+  Activity.all.sum(activity => if activity.part == part { points(activity) } else { 0 })
+}
+
+// How a tribunal would score the part afresh. It takes just one description for each activity.
+pub spec fn rescored(case: Case, part: Part, won: ActivitySet) -> Int {
+  Activity.all.sum(activity => {
+    if activity.part == part { activity.points(level_after(case, activity, won)) } else { 0 }
+  })
+}
+
+spec fn level_after(case: Case, activity: Activity, won: ActivitySet) -> Level {
+  awarded = case.entry(activity).awarded else return :a
+  counted = case.entry(activity).account.counted() else return awarded
+  if won.has(activity) and Int(counted) > Int(awarded) { counted } else { awarded }
+}
