@@ -35,6 +35,10 @@ pub fn is_scored(case: Case, part: Part) -> Bool {
 }
 
 pub fn disputed(case: Case, part: Part) -> ActivitySet {
+  claim every activity: Activity {
+    result.has(activity) == (activity.part == part and gain(case, activity) > 0)
+  }
+
   ActivitySet.where_true(
     activity => activity.part == part and dispute_over(case, activity) is not none
   )
@@ -69,6 +73,8 @@ fn part_sum(part: Part, points: pure fn(Activity) -> Int) -> Int {
 
 // How a tribunal would score the part afresh. It takes just one description for each activity.
 pub spec fn rescored(case: Case, part: Part, won: ActivitySet) -> Int {
+  opaque
+
   Activity.all.sum(activity => {
     if activity.part == part { activity.points(level_after(case, activity, won)) } else { 0 }
   })
@@ -78,4 +84,14 @@ spec fn level_after(case: Case, activity: Activity, won: ActivitySet) -> Level {
   awarded = case.entry(activity).awarded else return :a
   counted = case.entry(activity).account.counted() else return awarded
   if won.has(activity) and Int(counted) > Int(awarded) { counted } else { awarded }
+}
+
+// Dropping a dispute costs exactly its gain, whatever else is won.
+pub proof fn dropping(case: Case, part: Part, won: ActivitySet, activity: Activity) {
+  require won.has(activity)
+  claim rescored(case, part, won.without(activity))
+      == rescored(case, part, won)
+        - if activity.part == part { gain(case, activity) } else { 0 } by {
+    cases activity
+  }
 }

@@ -1,0 +1,102 @@
+// Finds the smallest sets of disputes that reach a higher rate. The page calls them routes.
+import ./activity_set { ActivitySet, every_set, no_activities }
+import ./case { Case }
+import ./scheme { Activity, Part, Rate }
+import ./scoring
+
+// A route is enough for the rate, and has no dispute to spare. The shortest come first.
+pub fn routes_to(case: Case, part: Part, rate: Rate) -> List<ActivitySet> {
+  claim every route in result { scoring.rescored(case, part, route) >= part.threshold(rate) }
+  claim every route in result {
+    every activity: Activity {
+      if route.has(activity) {
+        scoring.rescored(case, part, route.without(activity)) < part.threshold(rate)
+      }
+    }
+  }
+
+  // Nobody is told to dispute a finding that they agree with, or shown a route that they don't
+  // need.
+  claim every route in result {
+    every activity: Activity {
+      if route.has(activity) {
+        activity.part == part and scoring.dispute_over(case, activity) is not none
+      }
+    }
+  }
+
+  claim if not is_open(case, part, rate) { result.is_empty() }
+
+  // No route is missed.
+  claim every set: ActivitySet {
+    if is_open(case, part, rate) and is_smallest(case, part, rate, set) { result.has(set) }
+  }
+
+  claim every i in 1..result.size { result[i - 1].size() <= result[i].size() }
+
+  if not is_open(case, part, rate) { return [] }
+  disputed = scoring.disputed(case, part)
+  sets = every_set()
+  var routes = List<ActivitySet>()
+  for at, set in sets {
+    invariant every tried in sets[..at] {
+      not is_smallest(case, part, rate, tried) or routes.has(tried)
+    }
+
+    if is_route(case, part, rate, disputed, set) { routes.push(set) }
+  }
+
+  routes.sort_by(set => set.size())
+  routes
+}
+
+// Whether the decision is known to fall short of this rate.
+pub fn is_open(case: Case, part: Part, rate: Rate) -> Bool {
+  claim result
+    == (scoring.is_scored(case, part)
+      and scoring.rescored(case, part, no_activities) < part.threshold(rate))
+
+  scoring.is_scored(case, part)
+    and scoring.total_if_won(case, part, no_activities) < part.threshold(rate)
+}
+
+fn is_route(case: Case, part: Part, rate: Rate, disputed: ActivitySet, set: ActivitySet) -> Bool {
+  proved require disputed == scoring.disputed(case, part)
+  claim result == is_smallest(case, part, rate, set)
+  claim if result { set.is_within(disputed) }
+
+  prove every activity: Activity {
+    if set.has(activity) {
+      scoring.rescored(case, part, set.without(activity))
+        == scoring.rescored(case, part, set)
+          - if activity.part == part { scoring.gain(case, activity) } else { 0 }
+    }
+  } by {
+    scoring.dropping(case, part, set, activity)
+  }
+
+  if not set.is_within(disputed) { return false }
+  spare = scoring.total_if_won(case, part, set) - part.threshold(rate)
+  spare >= 0
+    and Activity.all.all(activity => not set.has(activity) or scoring.gain(case, activity) > spare)
+}
+
+spec fn is_smallest(case: Case, part: Part, rate: Rate, set: ActivitySet) -> Bool {
+  opaque
+
+  scoring.rescored(case, part, set) >= part.threshold(rate) and every activity: Activity {
+    not set.has(activity)
+      or scoring.rescored(case, part, set.without(activity)) < part.threshold(rate)
+  }
+}
+
+// Whether a route would still be enough if the tribunal also took away every point that's at risk.
+pub fn survives_losses(case: Case, part: Part, rate: Rate, route: ActivitySet) -> Bool {
+  scoring.total_if_won(case, part, route) - scoring.total_at_risk(case, part)
+    >= part.threshold(rate)
+}
+
+// Whether winning or losing this dispute could make the difference to some rate.
+pub fn could_change_award(case: Case, activity: Activity) -> Bool {
+  Rate.all.any(rate => routes_to(case, activity.part, rate).any(route => route.has(activity)))
+}
