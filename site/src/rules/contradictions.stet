@@ -1,0 +1,73 @@
+// Finds what doesn't fit together in a case, before a tribunal does.
+import ./account { Account, days_in_week }
+import ./case { Case }
+import ./evidence { Statement, When }
+import ./scheme { Activity, Level }
+import ./scoring
+
+pub type Contradiction =
+  | back_to_front
+  | over_awarded(points: Int)
+  // A statement describes less, or more, than the account does for the same days.
+  | milder(statement: Statement, told: Level)
+  | harsher(statement: Statement, told: Level)
+  | assessor_saw_more(statement: Statement, awarded: Level)
+  // The account has great difficulty here, and none in an activity that takes the same abilities.
+  | unlike(other: Activity, told: Level)
+
+pub data Flag { activity: Activity, contradiction: Contradiction }
+
+pub fn all_flags(case: Case) -> List<Flag> {
+  Activity.all.flat_map(activity => flags_for(case, activity))
+}
+
+pub fn flags_for(case: Case, activity: Activity) -> List<Flag> {
+  var found = List<Contradiction>()
+  if case.entry(activity).account.is_back_to_front() { found.push(:back_to_front) }
+  found.append(
+    case.evidence.about(activity).filter_map(statement => check_statement(case, statement))
+  )
+  if check_related(case, activity) is some(clash) { found.push(clash) }
+
+  at_risk = scoring.at_risk(case, activity)
+  if at_risk > 0 { found.push(:over_awarded(at_risk)) }
+  found.map(contradiction => Flag { activity, contradiction })
+}
+
+// The assessor is expected to disagree with the claimant, so is checked against the decision.
+pub fn check_statement(case: Case, statement: Statement) -> Contradiction? {
+  entry = case.entry(statement.activity)
+  if statement.source == :assessor {
+    awarded = try entry.awarded
+    is_more = statement.when != :bad_days and statement.level.is_above(awarded)
+    return if is_more { :assessor_saw_more(statement, awarded) } else { none }
+  }
+
+  told = try told_for(entry.account, statement.when)
+  if told.is_above(statement.level) { return :milder(statement, told) }
+  if statement.level.is_above(told) { return :harsher(statement, told) }
+  none
+}
+
+// If the week has only one kind of day, every statement is compared with that.
+fn told_for(account: Account, when: When) -> Level? {
+  match when {
+    :good_days if account.bad_days != days_in_week => account.good_day
+    :bad_days if account.bad_days != 0 => account.bad_day
+    else => account.on_most_days()
+  }
+}
+
+table related(activity: Activity) -> Activity? {
+  :eating   => :cooking
+  :dressing => :washing
+  :walking  => :stairs
+  else      => none
+}
+
+fn check_related(case: Case, activity: Activity) -> Contradiction? {
+  other = try related(activity)
+  told = try case.entry(activity).account.on_most_days()
+  is_easy = case.entry(other).account.on_most_days() == :a
+  if told.is_above(:c) and is_easy { :unlike(other, told) } else { none }
+}

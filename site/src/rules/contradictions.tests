@@ -1,0 +1,56 @@
+import ./case { Entry }
+import ./evidence { Source }
+import ./example { example_case }
+
+fn cooking(account: Account) -> Case {
+  var case = Case {}
+  case.entries[:cooking] = Entry { awarded: :b, account }
+  case
+}
+
+fn says(level: Level, when: When, source: Source = :claimant) -> Statement {
+  Statement { id: 1, activity: :cooking, source, words: "Words", level, when }
+}
+
+test "the example has three contradictions" {
+  flags = all_flags(example_case())
+  expect flags.map(flag => flag.activity) == [:dressing, :money, :stairs]
+  expect flags[0].contradiction is :assessor_saw_more(_, :a)
+  expect flags[1].contradiction == :over_awarded(1)
+  expect flags[2].contradiction is :milder(_, :d)
+}
+
+test "a statement is compared with the account of the same days" {
+  case = cooking(Account { bad_days: 3, good_day: :b, bad_day: :d })
+  expect check_statement(case, says(:b, :good_days)) is none
+  expect check_statement(case, says(:d, :bad_days)) is none
+  expect check_statement(case, says(:b, :most_days)) is none
+  expect check_statement(case, says(:c, :bad_days)) is some(:milder(_, :d))
+  expect check_statement(case, says(:d, :most_days)) is some(:harsher(_, :b))
+}
+
+test "a statement about good days contradicts an account that has none" {
+  case = cooking(Account { bad_days: 7, good_day: :b, bad_day: :d })
+  expect check_statement(case, says(:b, :good_days)) is some(:milder(_, :d))
+}
+
+test "the assessor contradicts the decision only by recording more than it awarded" {
+  case = cooking(Account { bad_days: 5, good_day: :b, bad_day: :d })
+  expect check_statement(case, says(:b, :most_days, source: :assessor)) is none
+  expect check_statement(case, says(:d, :bad_days, source: :assessor)) is none
+  expect check_statement(case, says(:c, :most_days, source: :assessor))
+    is some(:assessor_saw_more(_, :b))
+}
+
+test "good days that are harder than bad days are flagged" {
+  flags = all_flags(cooking(Account { bad_days: 3, good_day: :d, bad_day: :b }))
+  expect flags == [Flag { activity: :cooking, contradiction: :back_to_front }]
+}
+
+test "needing to be fed doesn't fit with cooking unaided" {
+  var case = Case {}
+  case.change_entry(:eating, entry => entry.account = Account { bad_days: 7, bad_day: :e })
+  expect all_flags(case).is_empty()
+  case.change_entry(:cooking, entry => entry.account = Account { bad_days: 0, good_day: :a })
+  expect all_flags(case) == [Flag { activity: :eating, contradiction: :unlike(:cooking, :e) }]
+}
