@@ -1,0 +1,101 @@
+// Assembles the numbered grounds of appeal. The letter is written from these.
+import ./account { Account }
+import ./case { Case }
+import ./evidence { Exhibit, Statement }
+import ./scheme { Activity, Level }
+import ./scoring
+import ./support
+
+// A quote with no exhibit is in the claimant's own words.
+pub data Quote { statement: Statement, exhibit: Exhibit? }
+
+pub data Ground {
+  number: Int,
+  activity: Activity,
+  awarded: Level,
+  claimed: Level,
+  account: Account,
+  quotes: List<Quote>,
+}
+
+pub fn Ground.has_evidence(self) -> Bool { @quotes.any(quote => quote.exhibit is not none) }
+
+pub fn grounds(case: Case) -> List<Ground> {
+  claim every i in 0..result.size { result[i].number == i + 1 }
+  claim every ground in result { is_faithful(case, ground) }
+
+  // Each dispute that the adviser kept has one ground, and nothing else has any.
+  claim result.map(ground => ground.activity)
+    == Activity.all.filter(activity => is_argued(case, activity))
+
+  var found = List<Ground>()
+  for at, activity in Activity.all {
+    invariant found.map(ground => ground.activity)
+      == Activity.all[..at].filter(done => is_argued(case, done))
+
+    if is_argued(case, activity) { found.push(ground_for(case, activity, found.size + 1)) }
+  }
+
+  found
+}
+
+pub fn is_argued(case: Case, activity: Activity) -> Bool {
+  scoring.is_scored(case, activity.part)
+    and scoring.gain(case, activity) > 0
+    and not case.entry(activity).is_left_out
+}
+
+fn ground_for(case: Case, activity: Activity, number: Int) -> Ground {
+  require is_argued(case, activity)
+  claim result.number == number and result.activity == activity and is_faithful(case, result)
+
+  dispute = scoring.dispute_over(case, activity) else panic("only a dispute is argued")
+  Ground {
+    number,
+    activity,
+    awarded: dispute.awarded,
+    claimed: dispute.claimed,
+    account: case.entry(activity).account,
+    quotes: quotes_for(case, activity),
+  }
+}
+
+fn quotes_for(case: Case, activity: Activity) -> List<Quote> {
+  claim every quote in result {
+    quote.statement.activity == activity and is_supplied(case, quote)
+  }
+
+  claim result.any(quote => quote.exhibit is not none) == support.is_supported(case, activity)
+
+  var quotes = List<Quote>()
+  for statement in case.evidence.statements {
+    if statement.activity == activity and support.is_quotable(case, statement) {
+      quotes.push(Quote { statement, exhibit: case.evidence.exhibit_for(statement.source) })
+    }
+  }
+
+  quotes
+}
+
+// A ground says only what the case does, and has evidence just when a document backs it.
+spec fn is_faithful(case: Case, ground: Ground) -> Bool {
+  entry = case.entry(ground.activity)
+  entry.awarded == ground.awarded
+    and entry.account == ground.account
+    and entry.account.counted() == ground.claimed
+    and Int(ground.claimed) > Int(ground.awarded)
+    and ground.has_evidence() == support.is_supported(case, ground.activity)
+    and every quote in ground.quotes {
+      quote.statement.activity == ground.activity and is_supplied(case, quote)
+    }
+}
+
+// A quote is a statement in the case, unchanged, from the claimant or from the document that it
+// cites.
+spec fn is_supplied(case: Case, quote: Quote) -> Bool {
+  case.evidence.statements.has(quote.statement) and match quote.exhibit {
+    none => quote.statement.source == :claimant
+    some(exhibit) => quote.statement.source == :document(exhibit.document.id)
+      and case.evidence.documents.get(exhibit.number - 1) == exhibit.document
+  }
+}

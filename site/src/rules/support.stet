@@ -1,0 +1,33 @@
+// Decides which statements an appeal may quote, and whether a dispute has evidence behind it.
+import ./account { Account, most_days, risky_days }
+import ./case { Case }
+import ./evidence { Statement, is_from_claimant }
+import ./scheme { Activity }
+
+// A statement backs the account if it describes at least as much difficulty as the description that
+// counts. One about bad days does so only if there are enough of those days to count.
+pub fn backs(statement: Statement, account: Account) -> Bool {
+  claim if result {
+    account.counted() is some(level) and Int(statement.level) >= Int(level)
+  }
+
+  claim if statement.when != :bad_days and account.counted() == statement.level { result }
+
+  claimed = account.counted() else return false
+  days_needed = if account.is_risky { risky_days } else { most_days }
+  covers_the_days = statement.when != :bad_days or (account.bad_days else 0) >= days_needed
+  covers_the_days and not claimed.is_above(statement.level)
+}
+
+pub fn is_quotable(case: Case, statement: Statement) -> Bool {
+  is_from_claimant(statement.source) and backs(statement, case.entry(statement.activity).account)
+}
+
+// The claimant's own words are quoted, but only a document is supporting evidence.
+pub fn is_supported(case: Case, activity: Activity) -> Bool {
+  case.evidence.statements.any(statement => {
+    statement.activity == activity
+      and statement.source is :document(_)
+      and is_quotable(case, statement)
+  })
+}
