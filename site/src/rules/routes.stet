@@ -3,8 +3,10 @@ import ./activity_set { ActivitySet, every_set, no_activities }
 import ./case { Case }
 import ./scheme { Activity, Part, Rate }
 import ./scoring
+import ./support
 
-// A route is enough for the rate, and has no dispute to spare. The shortest come first.
+// A route is enough for the rate, and has no dispute to spare. The shortest come first, and among
+// those, the best supported.
 pub fn routes_to(case: Case, part: Part, rate: Rate) -> List<ActivitySet> {
   claim every route in result { scoring.rescored(case, part, route) >= part.threshold(rate) }
   claim every route in result {
@@ -46,8 +48,19 @@ pub fn routes_to(case: Case, part: Part, rate: Rate) -> List<ActivitySet> {
     if is_route(case, part, rate, disputed, set) { routes.push(set) }
   }
 
-  routes.sort_by(set => set.size())
+  routes.sort_by(set => (set.size(), support.count_unsupported(case, set)))
   routes
+}
+
+// The first route that needs only disputes that are in the appeal. The letter calls it enough.
+pub fn route_in_appeal(case: Case, part: Part, rate: Rate) -> ActivitySet? {
+  claim if result is some(route) {
+    scoring.rescored(case, part, route) >= part.threshold(rate)
+      and route.is_within(scoring.chosen(case, part))
+  }
+
+  chosen = scoring.chosen(case, part)
+  routes_to(case, part, rate).first_where(route => route.is_within(chosen))
 }
 
 // Whether the decision is known to fall short of this rate.

@@ -11,15 +11,15 @@ test "the example's routes are those worked out by hand" {
   case = example_case()
   expect listed(case, :living, :lower) == [
     [:dressing],
-    [:cooking, :eating],
     [:cooking, :washing],
+    [:cooking, :eating],
     [:eating, :washing],
     [:cooking, :medicines],
   ]
   expect listed(case, :living, :higher) == [
     [:cooking, :eating, :washing, :dressing],
-    [:cooking, :eating, :dressing, :medicines],
     [:cooking, :washing, :dressing, :medicines],
+    [:cooking, :eating, :dressing, :medicines],
   ]
   expect listed(case, :mobility, :lower) == [[:walking, :stairs]]
   expect listed(case, :mobility, :higher).is_empty()
@@ -37,7 +37,7 @@ test "a route with nothing to spare doesn't survive the loss of a point" {
   case = example_case()
   survivors =
     routes_to(case, :living, :lower).filter(route => survives_losses(case, :living, :lower, route))
-  expect survivors.map(route => route.members()) == [[:cooking, :eating], [:cooking, :washing]]
+  expect survivors.map(route => route.members()) == [[:cooking, :washing], [:cooking, :eating]]
 }
 
 test "a dispute that's too small to matter can't change the award" {

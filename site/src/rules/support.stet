@@ -1,5 +1,6 @@
 // Decides which statements an appeal may quote, and whether a dispute has evidence behind it.
 import ./account { Account, most_days, risky_days }
+import ./activity_set { ActivitySet }
 import ./case { Case }
 import ./evidence { Statement, is_from_claimant }
 import ./scheme { Activity }
@@ -30,4 +31,8 @@ pub fn is_supported(case: Case, activity: Activity) -> Bool {
       and statement.source is :document(_)
       and is_quotable(case, statement)
   })
+}
+
+pub fn count_unsupported(case: Case, disputes: ActivitySet) -> Int {
+  Activity.all.count(activity => disputes.has(activity) and not is_supported(case, activity))
 }

@@ -1,0 +1,169 @@
+// Writes the appeal as blocks of text, which the page draws and the download joins.
+import unicode
+import ./account { Account, days_in_week }
+import ./appeal { Ground, Quote }
+import ./case { Case }
+import ./evidence { Exhibit }
+import ./phrases { description, points, the_rate }
+import ./routes
+import ./scheme { Part, Rate, scheme_name }
+import ./scoring
+
+pub type Block =
+  | title(Text)
+  | detail(name: Text, value: Text)
+  | heading(Text)
+  | paragraph(Text)
+  | quote(words: Text, citation: Text)
+  | warning(Text)
+  | signature
+
+const no_evidence = "No supporting evidence. This ground rests on my own account alone."
+
+pub fn letter(case: Case) -> List<Block> {
+  grounds = appeal.grounds(case)
+  if grounds.is_empty() { return [] }
+
+  var blocks = opening(case)
+  for part in Part.all { blocks.append(request(case, part, grounds)) }
+  for ground in grounds { blocks.append(argue(ground)) }
+  blocks.append(enclosures(case, grounds))
+  blocks.push(:signature)
+  blocks
+}
+
+pub fn as_text(blocks: [Block]) -> Text {
+  blocks
+      .map(block => match block {
+        :title(text) | :heading(text) => "{text}\n{"-".repeat(text.char_count())}"
+        :detail(name, value) => "{name}: {value}"
+        :paragraph(text) => text
+        :quote(words, citation) => "    “{words}”\n    ({citation})"
+        :warning(text) => "[{text}]"
+        :signature => "Signed: ____________________    Date: ____________"
+      })
+      .join("\n\n")
+    + "\n"
+}
+
+// A detail that nobody has given is left as a visible gap.
+fn opening(case: Case) -> List<Block> {
+  var blocks: List<Block> = [
+    :title("Grounds of appeal"),
+    :detail("Claimant", or_gap(case.claimant)),
+    :detail("Reference", or_gap(case.reference)),
+    :detail("Date of decision", or_gap(case.decided_on.map(phrases.long_date) else "")),
+    :paragraph("I appeal against the decision on my claim for {scheme_name}."),
+    :heading("What I ask for"),
+  ]
+  if case.is_example {
+    blocks.insert(0, :warning("This is a made-up example. Do not send it."))
+  }
+
+  blocks
+}
+
+fn or_gap(text: Str) -> Text {
+  trimmed = unicode.trim(text)
+  if trimmed.is_empty() { "[not given]" } else { trimmed }
+}
+
+fn request(case: Case, part: Part, grounds: [Ground]) -> List<Block> {
+  in_part = grounds.filter(ground => ground.activity.part == part)
+  if in_part.is_empty() { return [] }
+
+  before = scoring.awarded_total(case, part)
+  after = scoring.total_if_won(case, part, scoring.chosen(case, part))
+  (was, would_be) = (part.rate_for(before), part.rate_for(after))
+  outcome = if was == would_be {
+    "which would not change the award"
+  } else {
+    "which means {the_rate(would_be)}"
+  }
+
+  var sentences: List<Text> = [
+    "{part.title}: the decision gave me {points(before)}, which means {the_rate(was)}.",
+    "On {numbered(in_part)}, with the other findings unchanged, I should have {points(after)}, {outcome}.",
+  ]
+  sentences.append(Rate.all.filter_map(rate => enough_for(case, part, rate, in_part)))
+  [:paragraph(sentences.join(" "))]
+}
+
+fn enough_for(case: Case, part: Part, rate: Rate, grounds: [Ground]) -> Text? {
+  route = try routes.route_in_appeal(case, part, rate)
+  needed = grounds.filter(ground => route.has(ground.activity))
+  "The {points(part.threshold(rate))} for {the_rate(rate)} are reached by {numbered(needed)}{if needed.size == 1 { " alone" } else { " together" }}."
+}
+
+fn numbered(grounds: [Ground]) -> Text {
+  numbers = phrases.and_list(grounds.map(ground => "{ground.number}"))
+  if grounds.size == 1 { "ground {numbers}" } else { "grounds {numbers}" }
+}
+
+fn argue(ground: Ground) -> List<Block> {
+  claim result.has(:warning(no_evidence)) == not ground.has_evidence()
+
+  activity = ground.activity
+  var blocks: List<Block> = [
+    :heading("Ground {ground.number}: {activity.title}"),
+    :paragraph(
+      "The decision found {description(activity, ground.awarded)}, for {points(activity.points(ground.awarded))}. It should have found {description(activity, ground.claimed)}, for {points(activity.points(ground.claimed))}."
+    ),
+    :paragraph(my_week(ground)),
+  ]
+  for quote in ground.quotes { blocks.push(:quote(quote.statement.words, citation(quote))) }
+  if not ground.has_evidence() { blocks.push(:warning(no_evidence)) }
+  blocks
+}
+
+fn my_week(ground: Ground) -> Text {
+  account = ground.account
+  bad_days = account.bad_days else panic("a ground's account is complete")
+  var sentences = List<Text>()
+  if account.on_bad_days() is some(level) {
+    sentences.push(
+      "On bad days, {bad_days} a week, I am described by {description(ground.activity, level)}."
+    )
+    if account.is_risky {
+      sentences.push("On those days I would risk harm if I tried alone.")
+    }
+  }
+
+  if account.on_good_days() is some(level) {
+    sentences.push(
+      "On good days, {days_in_week - bad_days} a week, I am described by {description(ground.activity, level)}."
+    )
+  }
+
+  sentences.push("Description ({ground.claimed.name}) counts because {reason(account)}.")
+  sentences.join(" ")
+}
+
+fn reason(account: Account) -> Str {
+  if account.rests_on_risk() { "of that risk" } else { "it is true on most days" }
+}
+
+fn citation(quote: Quote) -> Text {
+  exhibit = quote.exhibit else return "My own words"
+  page = quote.statement.page
+  "{exhibit.label()}, {exhibit.document.title}{if page.is_empty() { "" } else { ", page {page}" }}"
+}
+
+// Only the documents that a ground cites are listed.
+fn enclosures(case: Case, grounds: [Ground]) -> List<Block> {
+  var blocks: List<Block> = [:heading("Evidence relied on")]
+  for exhibit in case.evidence.exhibits() {
+    citing = grounds.filter(ground => ground.quotes.any(quote => quote.exhibit == exhibit))
+    if citing.is_empty() { continue }
+    blocks.push(:detail(exhibit.label(), "{full_title(exhibit)}. Cited in {numbered(citing)}."))
+  }
+
+  if blocks.size == 1 { blocks.push(:paragraph("No documents are cited.")) }
+  blocks
+}
+
+fn full_title(exhibit: Exhibit) -> Text {
+  document = exhibit.document
+  pieces = [document.title, document.author, document.date.map(phrases.long_date) else ""]
+  pieces.filter(piece => not piece.is_empty()).join(", ")
+}

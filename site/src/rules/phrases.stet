@@ -1,0 +1,25 @@
+// Pieces of English that the letter and the page share.
+import time
+import zone
+import ./descriptions { describe }
+import ./scheme { Activity, Level, Rate }
+
+pub fn points(count: Int) -> Text { count.with_noun("point", "points") }
+
+pub fn long_date(date: time.Date) -> Text { zone.format("%-d %B %Y", date.start_of_day()) }
+
+pub fn description(activity: Activity, level: Level) -> Text {
+  "({level.name}) “{describe(activity, level)}”"
+}
+
+pub table the_rate(rate: Rate) -> Str {
+  :nothing => "no award"
+  :lower   => "the lower rate"
+  :higher  => "the higher rate"
+}
+
+// Gives "1", "1 and 2" or "1, 2 and 3".
+pub fn and_list(items: [Text]) -> Text {
+  last = items.last() else return ""
+  if items.size == 1 { last } else { "{items[..items.size - 1].join(", ")} and {last}" }
+}
