@@ -1,0 +1,49 @@
+// The case that's open, which is saved in this browser. Only the functions here change it.
+import json { Json }
+import storage
+import ./rules/account { Account }
+import ./rules/case { Case }
+import ./rules/scheme { Activity, Level, Part }
+
+// `opening` is new each time a case is opened, so that a half-filled form can't outlive its case.
+data Saved { case: Case? = none, opening: Int = 0 }
+Saved is Json
+
+live store = storage.slot("appeal", Saved {})
+
+pub live has_case = @store.value.case is not none
+pub live case = @store.value.case else Case {}
+pub live opening = @store.value.opening
+pub live is_unreadable = @store.is_unreadable
+
+pub fn new_id() -> Int { Random.below(1 << 50) }
+
+pub fn open(case: Case) { @store.set(Saved { case, opening: new_id() }) }
+
+// The change is dropped if another tab has just put a different case in this one's place.
+pub fn change<E>(make_change: pure fn(edit Case) fails E) fails E {
+  shown = @opening
+  @store.change(saved => {
+    if saved.opening == shown and edit saved.case is some(case) { make_change(edit case) }
+  })
+}
+
+pub fn award(activity: Activity, level: Level) {
+  change(case => case.change_entry(activity, entry => entry.awarded = level))
+}
+
+pub fn award_nothing_for_the_rest(part: Part) {
+  change(
+    case => for activity in part.activities() {
+      case.change_entry(activity, entry => entry.awarded = entry.awarded else :a)
+    }
+  )
+}
+
+pub fn clear_awards(part: Part) {
+  change(
+    case => for activity in part.activities() {
+      case.change_entry(activity, entry => entry.awarded = none)
+    }
+  )
+}

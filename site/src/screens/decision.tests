@@ -1,0 +1,45 @@
+import test_tabs { css, wait }
+import ../helpers { blank_case, example_at }
+
+with test_tabs
+
+test "a part is totalled only once all of its points are in" {
+  tab = blank_case()
+  expect tab.texts(css(".part-total"))
+    == ["7 activities still to enter", "3 activities still to enter"]
+  tab.click("Walking, 6 points")
+  tab.click("Using stairs, 2 points")
+  expect tab.texts(css(".part-total"))[1] == "1 activity still to enter"
+  tab.click("The rest scored 0 in Getting around")
+  expect tab.texts(css(".part-total"))
+    == ["7 activities still to enter", "8 points: the lower rate"]
+  tab.click("Clear Getting around")
+  expect not tab.is_checked("Walking, 6 points")
+}
+
+test "choosing other points replaces the first choice" {
+  tab = example_at("Decision")
+  expect tab.texts(css(".part-total")) == ["6 points: no award", "4 points: no award"]
+  tab.click("Walking, 12 points")
+  tab.click("Walking, 9 points")
+  expect tab.texts(css(".part-total"))[1] == "10 points: the lower rate"
+  expect tab.is_visible("Can walk 20 metres at most")
+}
+
+test "what's entered is still there after a reload" {
+  tab = blank_case()
+  tab.type("Claimant’s name", "Ivo Marsh")
+  tab.click("Cooking, 3 points")
+  tab.reload()
+  expect tab.value("Claimant’s name") == "Ivo Marsh"
+  expect tab.is_checked("Cooking, 3 points")
+}
+
+test "the deadline is thirty days after the decision" {
+  tab = example_at("Decision")
+  expect tab.texts(css(".deadline"))[0].ends_with(", in 18 days.")
+  tab.type("Date of decision", "2001-02-10")
+  tab.press("tab")
+  expect tab.texts(css(".deadline"))
+    == ["The appeal was due by 12 March 2001. Ask for more time when you send it."]
+}

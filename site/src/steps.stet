@@ -1,0 +1,27 @@
+// The form's steps. Each is in the address's query, so that any host of plain files can serve them.
+import icons { Icon }
+
+pub table Step | label: Str | heading: Str   | intro: Str {
+  decision     | "Decision" | "The decision" | "Copy the points from the decision letter, one activity at a time."
+}
+
+pub view StepLinks(current: Step) {
+  <nav class="steps" aria-label="Steps">
+    for step in Step.all {
+      <a href="?step={step.name}" aria-current={if step == current { "page" }}>
+        <span class="step-number" aria-hidden="true">"{Int(step) + 1}"</span>
+        <span>{step.label}</span>
+      </a>
+    }
+  </nav>
+}
+
+pub view NextStep(current: Step) {
+  next = Step.all.get(Int(current) + 1) else return
+
+  <footer class="next-step">
+    <a class="button primary" href="?step={next.name}">
+      "Next: {next.label}" <Icon name={icons.arrow_right}/>
+    </a>
+  </footer>
+}
