@@ -35,6 +35,8 @@ h3 { font-size: 1.15rem }
   color: var(--primary-foreground);
 }
 
+.badge.primary { background: var(--primary); color: var(--primary-foreground) }
+
 .next-step { display: flex; justify-content: end }
 
 /* The scheme's two parts sit side by side where there's room. */
@@ -52,7 +54,9 @@ h3 { font-size: 1.15rem }
   display: flex;
   align-items: center;
   justify-content: center;
+  flex: 0 1 2.5rem;
   width: 2.5rem;
+  min-width: 0;
   height: 2.5rem;
   border: 1px solid var(--input);
   border-radius: var(--radius);

@@ -4,6 +4,7 @@ import router
 import site
 import ./desk
 import ./screens/decision { DecisionScreen }
+import ./screens/account { AccountScreen }
 import ./screens/welcome { Welcome }
 import ./steps { NextStep, Step, StepLinks }
 
@@ -12,7 +13,7 @@ const config = site.Config { base: "./" }
 view Page() {
   live step = Step.from_name(router.query("step") else "") else :decision
 
-  <div class="shell">
+  <div class="shell" id="top">
     <header>
       <span class="brand"><Icon name={icons.scale}/>"Grounds"</span>
       if desk.has_case { <StepLinks current={@step}/> }
@@ -29,6 +30,7 @@ view Form(step: Step) {
     </header>
     match step {
       :decision => <DecisionScreen/>
+      :account => <AccountScreen/>
     }
     <NextStep current={step}/>
   </main>

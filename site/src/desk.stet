@@ -47,3 +47,7 @@ pub fn clear_awards(part: Part) {
     }
   )
 }
+
+pub fn tell(activity: Activity, answer: pure fn(edit Account)) {
+  change(case => case.change_entry(activity, entry => answer(edit entry.account)))
+}

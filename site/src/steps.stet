@@ -1,8 +1,9 @@
 // The form's steps. Each is in the address's query, so that any host of plain files can serve them.
 import icons { Icon }
 
-pub table Step | label: Str | heading: Str   | intro: Str {
-  decision     | "Decision" | "The decision" | "Copy the points from the decision letter, one activity at a time."
+pub table Step | label: Str | heading: Str             | intro: Str {
+  decision     | "Decision" | "The decision"           | "Copy the points from the decision letter, one activity at a time."
+  account      | "Account"  | "The claimant’s account" | "Record only what the claimant tells you. Leave the rest unanswered."
 }
 
 pub view StepLinks(current: Step) {
