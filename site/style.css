@@ -74,3 +74,8 @@ h3 { font-size: 1.15rem }
 @media (forced-colors: active) {
   .choices label:has(:checked) { border-width: 4px }
 }
+
+.field-pair { display: flex; flex-wrap: wrap; gap: 1rem }
+.field-pair > * { flex: 1 1 10rem; min-width: 0 }
+dialog:has(> form:not([method])) { width: min(34rem, 100% - 2rem) }
+dialog select { width: 100%; min-width: 0 }

@@ -2,6 +2,7 @@
 import icons { Icon }
 import router
 import site
+import widgets/dialog
 import ./desk
 import ./screens/decision { DecisionScreen }
 import ./screens/account { AccountScreen }
@@ -19,6 +20,7 @@ view Page() {
       if desk.has_case { <StepLinks current={@step}/> }
     </header>
     if desk.has_case { <Form key={desk.opening} step={@step}/> } else { <Welcome/> }
+    <dialog.ConfirmDialog/>
   </div>
 }
 

@@ -4,6 +4,7 @@ import router
 import widgets/tabs
 import ../desk
 import ../parts/standing { StandingBadge, Verdict }
+import ../parts/statements { Statements }
 import ../rules/account { Account, days_in_week, most_days, risky_days }
 import ../rules/descriptions { describe }
 import ../rules/phrases
@@ -56,6 +57,12 @@ view Interview(activity: Activity) {
     <Ladder activity={activity}/>
     if desk.case.entry(activity).account.bad_days != 0 { <Risk activity={activity}/> }
     <Verdict activity={activity}/>
+    <h3>"Statements"</h3>
+    <Statements
+      statements={desk.case.evidence.about(activity)}
+      add_label="Add a statement"
+      activity={activity}
+    />
     if Activity.all.get(Int(activity) + 1) is some(next) {
       <button class="onward" on.click={go_on_to(next)}>
         "On to {next.title.lower_ascii()}"

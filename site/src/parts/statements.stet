@@ -1,0 +1,103 @@
+// A list of statements, which can be added to, corrected and removed.
+import icons { Icon }
+import widgets/dialog
+import ../desk
+import ../rules/case { Case }
+import ../rules/contradictions { check_statement }
+import ../rules/evidence { Source, Statement, is_from_claimant }
+import ../rules/scheme { Activity }
+import ../rules/support
+import ./statement_form { Draft, StatementForm, source_name }
+
+action ask_to_remove(statement: Statement) {
+  skip if running
+
+  opening = desk.opening
+  is_sure = await dialog.confirm(
+    "Remove this statement?",
+    detail: "“{statement.words}”",
+    accept: "Remove",
+    is_destructive: true,
+  )
+  if is_sure and desk.opening == opening {
+    desk.change(case => case.evidence.remove_statement(statement.id))
+  }
+}
+
+// The list is either about one activity or from one source, and a new statement starts with that.
+pub view Statements(
+  statements: [Statement],
+  add_label: Str,
+  activity: Activity? = none,
+  source: Source? = none,
+) {
+  var editing: Draft? = none
+
+  <div class="statements" tabindex="-1">
+    for statement in statements {
+      heading = if activity is none {
+        statement.activity.title
+      } else {
+        source_name(desk.case.evidence, statement.source)
+      }
+      <StatementRow
+        statement={statement}
+        heading={heading}
+        on.correct={@editing = Draft.of(statement)}
+      />
+    }
+    <button
+      class="small"
+      aria-label={add_label}
+      on.click={@editing = Draft { id: desk.new_id(), activity, source }}
+    >
+      <Icon name={icons.plus}/>"Add a statement"
+    </button>
+  </div>
+  if @editing is some(draft) {
+    <StatementForm start={draft} on.close={@editing = none}/>
+  }
+}
+
+view StatementRow(statement: Statement, heading: Str, on.correct) {
+  <figure class="statement" class.outside={not is_from_claimant(statement.source)}>
+    <blockquote>"“{statement.words}”"</blockquote>
+    <figcaption>
+      <strong>
+        {heading} if not statement.page.is_empty() { ", page {statement.page}" }
+      </strong>
+      <span>"Fits ({statement.level.name}) on {statement.when.phrase}"</span>
+      for tag in tags(desk.case, statement) { <span class="badge {tag.tone}">{tag.label}</span> }
+    </figcaption>
+    <div class="buttons">
+      <button
+        class="icon ghost small"
+        aria-label="Correct “{statement.words}”"
+        on.click={on.correct()}
+      >
+        <Icon name={icons.pencil}/>
+      </button>
+      <button
+        class="icon ghost small"
+        aria-label="Remove “{statement.words}”"
+        on.click={ask_to_remove(statement)}
+      >
+        <Icon name={icons.trash_2}/>
+      </button>
+    </div>
+  </figure>
+}
+
+table Tag       | label: Str            | tone: Literal {
+  backs         | "Backs the account"   | "success"
+  contradiction | "Contradiction"       | "danger"
+  outside       | "Never in the appeal" | ""
+}
+
+fn tags(case: Case, statement: Statement) -> List<Tag> {
+  Tag.all.filter(tag => match tag {
+    :backs => support.is_quotable(case, statement)
+    :contradiction => check_statement(case, statement) is not none
+    :outside => not is_from_claimant(statement.source)
+  })
+}
