@@ -37,6 +37,9 @@ h3 { font-size: 1.15rem }
 
 .badge.primary { background: var(--primary); color: var(--primary-foreground) }
 
+main .alert { max-width: none }
+main > .alert { margin-bottom: 1.5rem }
+
 .next-step { display: flex; justify-content: end }
 
 /* The scheme's two parts sit side by side where there's room. */
@@ -77,5 +80,5 @@ h3 { font-size: 1.15rem }
 
 .field-pair { display: flex; flex-wrap: wrap; gap: 1rem }
 .field-pair > * { flex: 1 1 10rem; min-width: 0 }
-dialog:has(> form:not([method])) { width: min(34rem, 100% - 2rem) }
+dialog.entry { width: 36rem; max-width: calc(100% - 2rem) }
 dialog select { width: 100%; min-width: 0 }

@@ -6,6 +6,7 @@ import widgets/dialog
 import ./desk
 import ./screens/decision { DecisionScreen }
 import ./screens/account { AccountScreen }
+import ./screens/evidence { EvidenceScreen }
 import ./screens/welcome { Welcome }
 import ./steps { NextStep, Step, StepLinks }
 
@@ -33,6 +34,7 @@ view Form(step: Step) {
     match step {
       :decision => <DecisionScreen/>
       :account => <AccountScreen/>
+      :evidence => <EvidenceScreen/>
     }
     <NextStep current={step}/>
   </main>

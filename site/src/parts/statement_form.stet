@@ -81,7 +81,7 @@ pub view StatementForm(start: Draft, on.close) {
     on.close()
   }
 
-  <dialog.AlertDialog aria-label="Statement" on.close={on.close()}>
+  <dialog.AlertDialog class="entry" aria-label="Statement" on.close={on.close()}>
     <form on.submit={save()} on.input={@problem = none}>
       <h2>"Statement"</h2>
       <SourceFields draft={edit @draft}/>

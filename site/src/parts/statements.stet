@@ -55,7 +55,7 @@ pub view Statements(
     </button>
   </div>
   if @editing is some(draft) {
-    <StatementForm start={draft} on.close={@editing = none}/>
+    <StatementForm key={draft.id} start={draft} on.close={@editing = none}/>
   }
 }
 

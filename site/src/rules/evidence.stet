@@ -93,8 +93,8 @@ pub fn Evidence.about(self, activity: Activity) -> List<Statement> {
   @statements.filter(statement => statement.activity == activity)
 }
 
-pub fn Evidence.taken_from(self, document_id: Int) -> List<Statement> {
-  @statements.filter(statement => statement.source == :document(document_id))
+pub fn Evidence.from_source(self, source: Source) -> List<Statement> {
+  @statements.filter(statement => statement.source == source)
 }
 
 // Documents are cited as E1, E2 and so on, in the order that they were added.
