@@ -7,6 +7,7 @@ import ./desk
 import ./screens/decision { DecisionScreen }
 import ./screens/account { AccountScreen }
 import ./screens/evidence { EvidenceScreen }
+import ./screens/findings { FindingsScreen }
 import ./screens/welcome { Welcome }
 import ./steps { NextStep, Step, StepLinks }
 
@@ -35,6 +36,7 @@ view Form(step: Step) {
       :decision => <DecisionScreen/>
       :account => <AccountScreen/>
       :evidence => <EvidenceScreen/>
+      :findings => <FindingsScreen/>
     }
     <NextStep current={step}/>
   </main>

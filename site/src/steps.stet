@@ -5,6 +5,7 @@ pub table Step | label: Str | heading: Str             | intro: Str {
   decision     | "Decision" | "The decision"           | "Copy the points from the decision letter, one activity at a time."
   account      | "Account"  | "The claimant’s account" | "Record only what the claimant tells you. Leave the rest unanswered."
   evidence     | "Evidence" | "The evidence"           | "List the documents, and copy out the passages that bear on each difficulty."
+  findings     | "Findings" | "Where they differ"      | "Each finding of the decision, beside the description that counts on the account."
 }
 
 pub view StepLinks(current: Step) {

@@ -110,6 +110,6 @@ pub fn survives_losses(case: Case, part: Part, rate: Rate, route: ActivitySet) -
 }
 
 // Whether winning or losing this dispute could make the difference to some rate.
-pub fn could_change_award(case: Case, activity: Activity) -> Bool {
+pub fn could_raise_award(case: Case, activity: Activity) -> Bool {
   Rate.all.any(rate => routes_to(case, activity.part, rate).any(route => route.has(activity)))
 }

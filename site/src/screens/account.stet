@@ -3,9 +3,11 @@ import icons { Icon }
 import router
 import widgets/tabs
 import ../desk
+import ../parts/flags { Flags }
 import ../parts/standing { StandingBadge, Verdict }
 import ../parts/statements { Statements }
 import ../rules/account { Account, days_in_week, most_days, risky_days }
+import ../rules/contradictions
 import ../rules/descriptions { describe }
 import ../rules/phrases
 import ../rules/scheme { Activity, Level }
@@ -42,6 +44,8 @@ pub view AccountScreen() {
 }
 
 view Interview(activity: Activity) {
+  live flags = contradictions.flags_for(desk.case, activity)
+
   <div class="questions">
     <div class="row">
       <hgroup>
@@ -57,6 +61,7 @@ view Interview(activity: Activity) {
     <Ladder activity={activity}/>
     if desk.case.entry(activity).account.bad_days != 0 { <Risk activity={activity}/> }
     <Verdict activity={activity}/>
+    if not @flags.is_empty() { <Flags flags={@flags} shows_activity={false}/> }
     <h3>"Statements"</h3>
     <Statements
       statements={desk.case.evidence.about(activity)}

@@ -1,0 +1,44 @@
+import test_tabs { css }
+import ../helpers { blank_case, example_at }
+
+with test_tabs
+
+test "the table sets the decision beside the account" {
+  tab = example_at("Findings")
+  expect tab.texts(css("td:nth-child(2) b")) == ["2", "0", "2", "0", "1", "0", "1", "3", "1", "0"]
+  expect tab.texts(css("td:nth-child(3) b")) == ["5", "2", "4", "4", "2", "0", "0", "6", "4", "0"]
+  expect tab.texts(css("td:nth-child(4) b")) == ["+3", "+2", "+2", "+4", "+1", "−1", "+3", "+3"]
+  expect tab.texts(css("td .badge"))
+    == ["Backed", "No evidence", "Backed", "Backed", "No evidence", "Backed", "No evidence"]
+  expect tab.texts(css(".effect"))[4..8]
+    == ["Could raise the award", "Agreed", "At risk", "Could raise the award"]
+}
+
+test "a dispute that no route needs is said to change nothing" {
+  tab = example_at("Decision")
+  tab.click("Walking, 6 points")
+  tab.click("Using stairs, 2 points")
+  tab.click("Findings")
+  expect tab.texts(css(".effect"))[7..] == ["Agreed", "Can’t raise the award", "Agreed"]
+}
+
+test "each contradiction is explained, and links to its activity" {
+  tab = example_at("Findings")
+  expect tab.texts(css("h2")) == ["3 contradictions"]
+  expect tab.texts(css(".flags .detail")) == [
+    "The assessor: “Was seen to use a button hook to fasten her coat.” That fits (b) on most days, but the decision found (a) “Can dress and undress unaided”.",
+    "A tribunal can look at the whole award, and could take away 1 point.",
+    "E3, Home visit report: “Usually manages the stairs with the rail.” That fits (b) on most days, but the account has (d) “Needs someone’s help on stairs”.",
+  ]
+  tab.click(css(".flags a", text: "Using stairs"))
+  expect tab.texts(css("h2")) == ["Using stairs"]
+  expect tab.texts(css(".flags strong"))
+    == ["A statement describes less difficulty than the account"]
+}
+
+test "a blank case has nothing to compare" {
+  tab = blank_case()
+  tab.click("Findings")
+  expect tab.texts(css(".effect")) == List.filled(10, Text("Unfinished"))
+  expect tab.texts(css("h2")) == ["No contradictions"]
+}
