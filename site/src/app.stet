@@ -8,6 +8,7 @@ import ./screens/decision { DecisionScreen }
 import ./screens/account { AccountScreen }
 import ./screens/evidence { EvidenceScreen }
 import ./screens/findings { FindingsScreen }
+import ./screens/routes { RoutesScreen }
 import ./screens/welcome { Welcome }
 import ./steps { NextStep, Step, StepLinks }
 
@@ -37,6 +38,7 @@ view Form(step: Step) {
       :account => <AccountScreen/>
       :evidence => <EvidenceScreen/>
       :findings => <FindingsScreen/>
+      :routes => <RoutesScreen/>
     }
     <NextStep current={step}/>
   </main>

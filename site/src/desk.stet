@@ -2,8 +2,10 @@
 import json { Json }
 import storage
 import ./rules/account { Account }
+import ./rules/activity_set { ActivitySet }
 import ./rules/case { Case }
 import ./rules/scheme { Activity, Level, Part }
+import ./rules/scoring
 
 // `opening` is new each time a case is opened, so that a half-filled form can't outlive its case.
 data Saved { case: Case? = none, opening: Int = 0 }
@@ -50,4 +52,17 @@ pub fn clear_awards(part: Part) {
 
 pub fn tell(activity: Activity, answer: pure fn(edit Account)) {
   change(case => case.change_entry(activity, entry => answer(edit entry.account)))
+}
+
+pub fn set_argued(activity: Activity, is_argued: Bool) {
+  change(case => case.change_entry(activity, entry => entry.is_left_out = not is_argued))
+}
+
+// Only today's disputes are left out, so one that arises later isn't silently dropped.
+pub fn argue_only(part: Part, kept: ActivitySet) {
+  change(
+    case => for activity in scoring.disputed(case, part).members() {
+      case.change_entry(activity, entry => entry.is_left_out = not kept.has(activity))
+    }
+  )
 }

@@ -1,11 +1,12 @@
 // The form's steps. Each is in the address's query, so that any host of plain files can serve them.
 import icons { Icon }
 
-pub table Step | label: Str | heading: Str             | intro: Str {
-  decision     | "Decision" | "The decision"           | "Copy the points from the decision letter, one activity at a time."
-  account      | "Account"  | "The claimant’s account" | "Record only what the claimant tells you. Leave the rest unanswered."
-  evidence     | "Evidence" | "The evidence"           | "List the documents, and copy out the passages that bear on each difficulty."
-  findings     | "Findings" | "Where they differ"      | "Each finding of the decision, beside the description that counts on the account."
+pub table Step | label: Str | heading: Str               | intro: Str {
+  decision     | "Decision" | "The decision"             | "Copy the points from the decision letter, one activity at a time."
+  account      | "Account"  | "The claimant’s account"   | "Record only what the claimant tells you. Leave the rest unanswered."
+  evidence     | "Evidence" | "The evidence"             | "List the documents, and copy out the passages that bear on each difficulty."
+  findings     | "Findings" | "Where they differ"        | "Each finding of the decision, beside the description that counts on the account."
+  routes       | "Routes"   | "Routes to a higher award" | "Tick the disputes to argue, or choose one of the smallest sets that would be enough."
 }
 
 pub view StepLinks(current: Step) {

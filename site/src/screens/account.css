@@ -1,6 +1,6 @@
 .interview {
   display: grid;
-  grid-template-columns: 16rem minmax(0, 1fr);
+  grid-template-columns: 17.5rem minmax(0, 1fr);
   align-items: start;
   gap: 1.25rem;
 }

@@ -3,6 +3,7 @@ import icons { Icon }
 import router
 import widgets/tabs
 import ../desk
+import ../parts/activity_icon { ActivityIcon }
 import ../parts/flags { Flags }
 import ../parts/standing { StandingBadge, Verdict }
 import ../parts/statements { Statements }
@@ -34,7 +35,9 @@ pub view AccountScreen() {
       on.select={show(value)}
     >
       view label(item) {
-        <span>{item.title}</span> <StandingBadge activity={item}/>
+        <span class="row"><ActivityIcon activity={item}/>{item.title}</span> <StandingBadge
+          activity={item}
+        />
       }
     </tabs.Tabs>
     <tabs.Panel id="activities" class="card">

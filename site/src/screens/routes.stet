@@ -1,0 +1,160 @@
+// The fifth step: choosing what to dispute, from the smallest sets that would raise the award.
+import ../desk
+import ../parts/activity_icon { ActivityIcon }
+import ../parts/points_bar { BarKey, PointsBar }
+import ../rules/activity_set { ActivitySet }
+import ../rules/case { Case }
+import ../rules/phrases { points, the_rate }
+import ../rules/routes
+import ../rules/scheme { Activity, Part, Rate, weekly_pay }
+import ../rules/scoring
+import ../rules/support
+
+const routes_shown_at_first = 6
+
+pub view RoutesScreen() {
+  <BarKey/>
+  for part in Part.all {
+    <article class="card part" data-part={part.name} aria-label={part.title}>
+      <h2>{part.title}</h2>
+      if scoring.is_scored(desk.case, part) {
+        <Outcome part={part}/>
+        <Disputes part={part}/>
+        for rate in Rate.all if routes.is_open(desk.case, part, rate) {
+          <RoutesTo part={part} rate={rate}/>
+        }
+      } else {
+        <p class="muted">
+          "First " <a href="?step=decision">"enter all of its points"</a> " from the decision."
+        </p>
+      }
+    </article>
+  }
+}
+
+view Outcome(part: Part) {
+  live chosen = scoring.chosen(desk.case, part)
+
+  before = scoring.awarded_total(desk.case, part)
+  after = scoring.total_if_won(desk.case, part, @chosen)
+  extra = weekly_pay(part, part.rate_for(after)) - weekly_pay(part, part.rate_for(before))
+
+  <dl class="outcome" aria-live="polite">
+    <div>
+      <dt>"The decision"</dt><dd>{part.rate_for(before).title}</dd><dd>{points(before)}</dd>
+    </div>
+    <div class.better={extra > 0}>
+      <dt>"If the ticked disputes succeed"</dt>
+      <dd>{part.rate_for(after).title}</dd>
+      <dd>{points(after)}</dd>
+    </div>
+    <div class.better={extra > 0}>
+      <dt>"The difference"</dt>
+      <dd>"£{extra} a week"</dd>
+      <dd>"£{(extra * 52).with_commas()} a year"</dd>
+    </div>
+  </dl>
+  <PointsBar
+    case={desk.case}
+    part={part}
+    won={@chosen}
+    marks={[Rate.lower, Rate.higher]}
+    is_large={true}
+  />
+}
+
+view Disputes(part: Part) {
+  live disputed = scoring.disputed(desk.case, part).members()
+
+  if @disputed.is_empty() {
+    <p class="muted">"Nothing in the account so far scores more than the decision did."</p>
+    return
+  }
+  <div class="disputes" role="group" aria-label="Disputes in {part.title}">
+    for activity in @disputed { <DisputeBox activity={activity}/> }
+    if scoring.chosen(desk.case, part).size() < @disputed.size {
+      <button
+        class="small ghost"
+        aria-label="Tick all in {part.title}"
+        on.click={desk.argue_only(part, scoring.disputed(desk.case, part))}
+      >
+        "Tick all"
+      </button>
+    }
+  </div>
+}
+
+view DisputeBox(activity: Activity) {
+  <label>
+    <input
+      type="checkbox"
+      aria-label="Dispute {activity.title}"
+      checked={not desk.case.entry(activity).is_left_out}
+      on.change={desk.set_argued(activity, checked)}
+    />
+    <ActivityIcon activity={activity}/>
+    <span>"{activity.title} " <b>"+{scoring.gain(desk.case, activity)}"</b></span>
+  </label>
+}
+
+view RoutesTo(part: Part, rate: Rate) {
+  var shows_all = false
+  live found = routes.routes_to(desk.case, part, rate)
+
+  shown = if @shows_all { @found.size } else { min(@found.size, routes_shown_at_first) }
+  needed = part.threshold(rate) - scoring.awarded_total(desk.case, part)
+
+  <div class="routes" data-rate={rate.name}>
+    if @found.is_empty() {
+      best = scoring.total_if_won(desk.case, part, scoring.disputed(desk.case, part))
+      <hgroup>
+        <h3>"No route to {the_rate(rate)}"</h3>
+        <p>"It takes {points(part.threshold(rate))}, and the account reaches {best} at most."</p>
+      </hgroup>
+    } else {
+      <hgroup>
+        <h3>"{@found.size.with_noun("route", "routes")} to {the_rate(rate)}"</h3>
+        <p>
+          "It takes {needed} more. A route is enough if the other findings stand, and has no dispute to spare."
+        </p>
+      </hgroup>
+      <ol>
+        for i, route in @found[..shown] key i { <Route part={part} rate={rate} route={route}/> }
+      </ol>
+      if @found.size > routes_shown_at_first {
+        <button class="small" on.click={@shows_all = not @shows_all}>
+          if @shows_all { "Show fewer" } else { "Show all {@found.size}" }
+        </button>
+      }
+    }
+  </div>
+}
+
+view Route(part: Part, rate: Rate, route: ActivitySet) {
+  names = route.members().map(activity => activity.title).join(" + ")
+  is_chosen = route == scoring.chosen(desk.case, part)
+
+  <li class.chosen={is_chosen}>
+    <div><strong>{names}</strong><small>{route_notes(desk.case, part, rate, route)}</small></div>
+    <PointsBar case={desk.case} part={part} won={route} marks={[rate]}/>
+    <button
+      class="small"
+      aria-label="Argue only {names}, for {the_rate(rate)}"
+      aria-pressed={is_chosen}
+      on.click={desk.argue_only(part, route)}
+    >
+      if is_chosen { "Chosen" } else { "Argue only this" }
+    </button>
+  </li>
+}
+
+fn route_notes(case: Case, part: Part, rate: Rate, route: ActivitySet) -> Text {
+  unsupported = support.count_unsupported(case, route)
+  var notes: List<Text> = [points(scoring.total_if_won(case, part, route))]
+  notes.push(if unsupported == 0 { "fully backed" } else { "{unsupported} without evidence" })
+  if not routes.survives_losses(case, part, rate, route) {
+    notes.push("falls short without the {points(scoring.total_at_risk(case, part))} at risk")
+  }
+
+  notes.join(" · ")
+}

@@ -1,0 +1,98 @@
+import test_tabs { css }
+import ../helpers { blank_case, example_at }
+
+with test_tabs
+
+const living = "[data-part=living]"
+
+test "each route is listed with its points, its evidence and its risk" {
+  tab = example_at("Routes")
+  expect tab.texts(css("h3")) == [
+    "5 routes to the lower rate",
+    "3 routes to the higher rate",
+    "1 route to the lower rate",
+    "No route to the higher rate",
+  ]
+  expect tab.texts(css("{living} [data-rate=lower] li > div:first-child > *")) == [
+    "Dressing",
+    "10 points · fully backed · falls short without the 1 point at risk",
+    "Cooking + Washing",
+    "11 points · fully backed",
+    "Cooking + Eating and drinking",
+    "11 points · 1 without evidence",
+    "Eating and drinking + Washing",
+    "10 points · 1 without evidence · falls short without the 1 point at risk",
+    "Cooking + Taking medicines",
+    "10 points · 1 without evidence · falls short without the 1 point at risk",
+  ]
+  expect tab.texts(css("{living} hgroup p"))[1].starts_with("It takes 10 more.")
+  expect tab.is_visible("It takes 14 points, and the account reaches 10 at most.")
+}
+
+test "the outcome follows the ticked disputes" {
+  tab = example_at("Routes")
+  expect tab.texts(css("{living} dd"))
+    == ["No award", "6 points", "Higher rate", "18 points", "£105 a week", "£5,460 a year"]
+  tab.click("Dispute Dressing")
+  expect tab.texts(css("{living} dd"))[2..]
+    == ["Lower rate", "14 points", "£70 a week", "£3,640 a year"]
+  tab.click("Dispute Walking")
+  expect tab.texts(css("[data-part=mobility] dd"))[2..]
+    == ["No award", "7 points", "£0 a week", "£0 a year"]
+}
+
+test "the difference is from the rate that's already paid" {
+  tab = example_at("Decision")
+  tab.click("Dressing, 4 points")
+  tab.click("Routes")
+  expect tab.texts(css("{living} dd"))
+    == ["Lower rate", "10 points", "Higher rate", "18 points", "£35 a week", "£1,820 a year"]
+  expect tab.texts(css("{living} h3")) == ["3 routes to the higher rate"]
+}
+
+test "choosing a route ticks just its disputes, and leaves the other part alone" {
+  tab = example_at("Routes")
+  tab.click("Argue only Cooking + Washing, for the lower rate")
+  expect tab.texts(css("{living} label:has(:checked)")) == ["Cooking +3", "Washing +2"]
+  expect tab.texts(css("{living} .chosen strong")) == ["Cooking + Washing"]
+  expect tab.is_checked("Dispute Walking")
+  tab.click("Tick all in Daily living")
+  expect tab.count(css("{living} :checked")) == 5
+}
+
+test "a dispute that arises after a route was chosen starts out ticked" {
+  tab = example_at("Routes")
+  tab.click("Argue only Dressing, for the lower rate")
+  tab.visit("/?step=account&activity=talking")
+  tab.click("Good days: Needs an aid to speak or hear")
+  tab.click("Routes")
+  expect tab.is_checked("Dispute Talking with others")
+}
+
+test "the bar draws each block and threshold to scale" {
+  tab = example_at("Routes")
+  bar = tab.bounding_box(css("{living} .large"))
+  blocks = tab.bounding_boxes(css("{living} .large .block"))
+  marks = tab.bounding_boxes(css("{living} .large .mark"))
+  expect blocks.map(box => (box.width / bar.width * 18.0).round()) == [6.0, 3.0, 2.0, 2.0, 4.0, 1.0]
+  expect marks.map(box => ((box.x - bar.x) / bar.width * 18.0).round()) == [10.0, 16.0]
+  expect tab.texts(css("{living} .large .unsupported")) == ["+2", "+1"]
+}
+
+test "a long list of routes is cut short until it's asked for" {
+  tab = example_at("Account")
+  tab.visit("/?step=account&activity=talking")
+  tab.click("Good days: Needs an aid to speak or hear")
+  tab.click("Routes")
+  expect tab.count(css("{living} [data-rate=lower] li")) == 6
+  tab.click(css("[data-rate=lower] button", text: "Show all 8"))
+  expect tab.count(css("{living} [data-rate=lower] li")) == 8
+}
+
+test "a part has no routes until its points are entered" {
+  tab = blank_case()
+  tab.click("The rest scored 0 in Getting around")
+  tab.click("Routes")
+  expect tab.texts(css("{living} p")) == ["First enter all of its points from the decision."]
+  expect tab.is_visible("Nothing in the account so far scores more than the decision did.")
+}
