@@ -82,3 +82,9 @@ main > .alert { margin-bottom: 1.5rem }
 .field-pair > * { flex: 1 1 10rem; min-width: 0 }
 dialog.entry { width: 36rem; max-width: calc(100% - 2rem) }
 dialog select { width: 100%; min-width: 0 }
+
+@page { margin: 2cm }
+@media print {
+  body, .shell { background: none }
+  .screen-only { display: none !important }
+}

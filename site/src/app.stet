@@ -3,12 +3,14 @@ import icons { Icon }
 import router
 import site
 import widgets/dialog
+import widgets/toasts
 import ./desk
 import ./screens/decision { DecisionScreen }
 import ./screens/account { AccountScreen }
 import ./screens/evidence { EvidenceScreen }
 import ./screens/findings { FindingsScreen }
 import ./screens/routes { RoutesScreen }
+import ./screens/appeal { AppealScreen }
 import ./screens/welcome { Welcome }
 import ./steps { NextStep, Step, StepLinks }
 
@@ -18,19 +20,20 @@ view Page() {
   live step = Step.from_name(router.query("step") else "") else :decision
 
   <div class="shell" id="top">
-    <header>
+    <header class="screen-only">
       <span class="brand"><Icon name={icons.scale}/>"Grounds"</span>
       if desk.has_case { <StepLinks current={@step}/> }
     </header>
     if desk.has_case { <Form key={desk.opening} step={@step}/> } else { <Welcome/> }
     <dialog.ConfirmDialog/>
+    <toasts.ToastList/>
   </div>
 }
 
 view Form(step: Step) {
   <title>"{step.heading} · Grounds"</title>
   <main class="flow">
-    <header>
+    <header class.screen-only={step == :appeal}>
       <hgroup><h1>{step.heading}</h1><p>{step.intro}</p></hgroup>
     </header>
     match step {
@@ -39,6 +42,7 @@ view Form(step: Step) {
       :evidence => <EvidenceScreen/>
       :findings => <FindingsScreen/>
       :routes => <RoutesScreen/>
+      :appeal => <AppealScreen/>
     }
     <NextStep current={step}/>
   </main>

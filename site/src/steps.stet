@@ -7,6 +7,7 @@ pub table Step | label: Str | heading: Str               | intro: Str {
   evidence     | "Evidence" | "The evidence"             | "List the documents, and copy out the passages that bear on each difficulty."
   findings     | "Findings" | "Where they differ"        | "Each finding of the decision, beside the description that counts on the account."
   routes       | "Routes"   | "Routes to a higher award" | "Tick the disputes to argue, or choose one of the smallest sets that would be enough."
+  appeal       | "Appeal"   | "The appeal"               | "Numbered grounds, written only from what the claimant supplied."
 }
 
 pub view StepLinks(current: Step) {
@@ -23,7 +24,7 @@ pub view StepLinks(current: Step) {
 pub view NextStep(current: Step) {
   next = Step.all.get(Int(current) + 1) else return
 
-  <footer class="next-step">
+  <footer class="next-step screen-only">
     <a class="button primary" href="?step={next.name}">
       "Next: {next.label}" <Icon name={icons.arrow_right}/>
     </a>

@@ -96,8 +96,7 @@ fn enough_for(case: Case, part: Part, rate: Rate, grounds: [Ground]) -> Text? {
 }
 
 fn numbered(grounds: [Ground]) -> Text {
-  numbers = phrases.and_list(grounds.map(ground => "{ground.number}"))
-  if grounds.size == 1 { "ground {numbers}" } else { "grounds {numbers}" }
+  phrases.ground_numbers(grounds.map(ground => ground.number))
 }
 
 fn argue(ground: Ground) -> List<Block> {

@@ -23,3 +23,8 @@ pub fn and_list(items: [Text]) -> Text {
   last = items.last() else return ""
   if items.size == 1 { last } else { "{items[..items.size - 1].join(", ")} and {last}" }
 }
+
+pub fn ground_numbers(numbers: [Int]) -> Text {
+  listed = and_list(numbers.map(number => "{number}"))
+  if numbers.size == 1 { "ground {listed}" } else { "grounds {listed}" }
+}
