@@ -3,6 +3,21 @@ import ./scheme { Activity, Level }
 
 pub fn describe(activity: Activity, level: Level) -> Str { wording(activity)[Int(level)] }
 
+// The same description as the claimant would say it, such as "I need an aid to dress".
+pub fn in_first_person(activity: Activity, level: Level) -> Text {
+  (verb, some(rest)) =
+    describe(activity, level).cut(' ') else panic("a description has several words")
+  "I {my_verb(verb)} {rest}"
+}
+
+table my_verb(verb: Str) -> Str {
+  "Can"    => "can"
+  "Cannot" => "cannot"
+  "Needs"  => "need"
+  "Has"    => "have"
+  else     => panic("a description starts with one of these verbs")
+}
+
 fn wording(activity: Activity) -> [Str; 5] {
   match activity {
     :cooking => [
@@ -34,9 +49,9 @@ fn wording(activity: Activity) -> [Str; 5] {
       "Has to be dressed by someone else",
     ]
     :medicines => [
-      "Takes medicines unaided, or has none",
+      "Can manage any medicines unaided",
       "Needs a pill organiser or an alarm",
-      "Needs someone to remind them to take medicines",
+      "Needs prompting to take medicines",
       "Needs someone’s help to take medicines",
       "Has to be given every dose by someone else",
     ]

@@ -3,6 +3,7 @@ import unicode
 import ./account { Account, days_in_week }
 import ./appeal { Ground, Quote }
 import ./case { Case }
+import ./descriptions { in_first_person }
 import ./evidence { Exhibit }
 import ./phrases { description, points, the_rate }
 import ./routes
@@ -116,26 +117,29 @@ fn argue(ground: Ground) -> List<Block> {
 }
 
 fn my_week(ground: Ground) -> Text {
-  account = ground.account
+  (activity, account) = (ground.activity, ground.account)
   bad_days = account.bad_days else panic("a ground's account is complete")
   var sentences = List<Text>()
   if account.on_bad_days() is some(level) {
-    sentences.push(
-      "On bad days, {bad_days} a week, I am described by {description(ground.activity, level)}."
-    )
+    sentences.push("{on_days(bad_days, "bad")}, {in_first_person(activity, level)}.")
     if account.is_risky {
-      sentences.push("On those days I would risk harm if I tried alone.")
+      sentences.push("On a bad day I would risk harm if I tried alone.")
     }
   }
 
   if account.on_good_days() is some(level) {
     sentences.push(
-      "On good days, {days_in_week - bad_days} a week, I am described by {description(ground.activity, level)}."
+      "{on_days(days_in_week - bad_days, "good")}, {in_first_person(activity, level)}."
     )
   }
 
   sentences.push("Description ({ground.claimed.name}) counts because {reason(account)}.")
   sentences.join(" ")
+}
+
+fn on_days(count: Int, kind: Str) -> Text {
+  if count == days_in_week { return "Every day" }
+  "On my {count.with_noun("{kind} day", "{kind} days")} a week"
 }
 
 fn reason(account: Account) -> Str {

@@ -44,11 +44,11 @@ test "a short appeal reads as it should, from top to bottom" {
       "Getting around: the decision gave me 6 points, which means no award. On grounds 1 and 2, with the other findings unchanged, I should have 10 points, which means the lower rate. The 8 points for the lower rate are reached by ground 2 alone.",
       "Ground 1: Using stairs",
       "The decision found (b) “Needs a rail or a stick on stairs”, for 1 point. It should have found (c) “Needs to rest partway up a flight of stairs”, for 2 points.",
-      "On bad days, 7 a week, I am described by (c) “Needs to rest partway up a flight of stairs”. Description (c) counts because it is true on most days.",
+      "Every day, I need to rest partway up a flight of stairs. Description (c) counts because it is true on most days.",
       "[No supporting evidence. This ground rests on my own account alone.]",
       "Ground 2: Making journeys",
       "The decision found (b) “Needs prompting to leave home”, for 2 points. It should have found (c) “Needs company on unfamiliar journeys”, for 5 points.",
-      "On bad days, 2 a week, I am described by (c) “Needs company on unfamiliar journeys”. On those days I would risk harm if I tried alone. On good days, 5 a week, I am described by (a) “Can plan and make a journey unaided”. Description (c) counts because of that risk.",
+      "On my 2 bad days a week, I need company on unfamiliar journeys. On a bad day I would risk harm if I tried alone. On my 5 good days a week, I can plan and make a journey unaided. Description (c) counts because of that risk.",
       "    “Gets lost.”",
       "    (E2, Nurse’s letter, page 2)",
       "Evidence relied on",

@@ -1,4 +1,4 @@
-import ./descriptions { describe }
+import ./descriptions { describe, in_first_person }
 
 test "a rate starts exactly at its threshold" {
   living = [9, 10, 15, 16].map(points => Part.living.rate_for(points))
@@ -16,4 +16,10 @@ test "each activity has five different descriptions, and the first scores nothin
 
 test "getting around has three activities" {
   expect Part.mobility.activities() == [:walking, :stairs, :journeys]
+}
+
+test "every description can be said in the first person" {
+  expect in_first_person(:eating, :e) == "I have to be fed by someone else"
+  expect in_first_person(:walking, :e) == "I cannot walk at all"
+  expect in_first_person(each(Activity.all), each(Level.all)).starts_with("I ")
 }

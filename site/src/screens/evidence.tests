@@ -15,7 +15,7 @@ test "a statement from a new document fills a gap in the evidence" {
   tab.type("Exact words", "We ring her to remind her.")
   tab.type("Activity", "Taking medicines")
   tab.type("Which days", "On most days")
-  tab.type("Description that it fits", "(c) Needs someone to remind them to take medicines")
+  tab.type("Description that it fits", "(c) Needs prompting to take medicines")
   tab.click("Save statement")
   expect tab.texts(css(".stamp")) == ["E1", "E2", "E3", "E4"]
   expect tab.texts(css(".gaps"))
