@@ -40,6 +40,8 @@ h3 { font-size: 1.15rem }
 main .alert { max-width: none }
 main > .alert { margin-bottom: 1.5rem }
 
+.example-notice { margin: 0; color: var(--muted-foreground); font-size: 0.9rem }
+
 .next-step { display: flex; justify-content: end }
 
 /* The scheme's two parts sit side by side where there's room. */

@@ -4,6 +4,7 @@ import router
 import site
 import widgets/dialog
 import widgets/toasts
+import ./case_files { CaseMenu, ExampleNotice }
 import ./desk
 import ./screens/decision { DecisionScreen }
 import ./screens/account { AccountScreen }
@@ -16,13 +17,19 @@ import ./steps { NextStep, Step, StepLinks }
 
 const config = site.Config { base: "./" }
 
+// A case is never erased without a yes.
+claim before desk.erase(_) { dialog.confirm returned true }
+
 view Page() {
   live step = Step.from_name(router.query("step") else "") else :decision
 
   <div class="shell" id="top">
     <header class="screen-only">
       <span class="brand"><Icon name={icons.scale}/>"Grounds"</span>
-      if desk.has_case { <StepLinks current={@step}/> }
+      if desk.has_case {
+        <StepLinks current={@step}/>
+        <div class="row"><CaseMenu/></div>
+      }
     </header>
     if desk.has_case { <Form key={desk.opening} step={@step}/> } else { <Welcome/> }
     <dialog.ConfirmDialog/>
@@ -33,6 +40,7 @@ view Page() {
 view Form(step: Step) {
   <title>"{step.heading} · Grounds"</title>
   <main class="flow">
+    if desk.case.is_example { <ExampleNotice/> }
     <header class.screen-only={step == :appeal}>
       <hgroup><h1>{step.heading}</h1><p>{step.intro}</p></hgroup>
     </header>

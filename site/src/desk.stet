@@ -20,7 +20,18 @@ pub live is_unreadable = @store.is_unreadable
 
 pub fn new_id() -> Int { Random.below(1 << 50) }
 
-pub fn open(case: Case) { @store.set(Saved { case, opening: new_id() }) }
+// A case that's already open, perhaps from another tab, is never replaced.
+pub fn open(case: Case) {
+  fresh = Saved { case, opening: new_id() }
+  @store.change(saved => if saved.case is none { saved = fresh })
+}
+
+// The slot keeps spare copies of text that it couldn't read, and those are just as private.
+pub fn erase(erased_opening: Int) {
+  @store.change(saved => if saved.opening == erased_opening { saved = Saved {} })
+  _ = Storage.set(:local, "appeal.unread", none)
+  _ = Storage.set(:local, "appeal.replaced", none)
+}
 
 // The change is dropped if another tab has just put a different case in this one's place.
 pub fn change<E>(make_change: pure fn(edit Case) fails E) fails E {
