@@ -12,6 +12,7 @@ import ./screens/evidence { EvidenceScreen }
 import ./screens/findings { FindingsScreen }
 import ./screens/routes { RoutesScreen }
 import ./screens/appeal { AppealScreen }
+import ./screens/scheme_guide { SchemeButton }
 import ./screens/welcome { Welcome }
 import ./steps { NextStep, Step, StepLinks }
 
@@ -26,10 +27,10 @@ view Page() {
   <div class="shell" id="top">
     <header class="screen-only">
       <span class="brand"><Icon name={icons.scale}/>"Grounds"</span>
-      if desk.has_case {
-        <StepLinks current={@step}/>
-        <div class="row"><CaseMenu/></div>
-      }
+      if desk.has_case { <StepLinks current={@step}/> }
+      <div class="row end">
+        <SchemeButton/> if desk.has_case { <CaseMenu/> }
+      </div>
     </header>
     if desk.has_case { <Form key={desk.opening} step={@step}/> } else { <Welcome/> }
     <dialog.ConfirmDialog/>
