@@ -42,6 +42,8 @@ main > .alert { margin-bottom: 1.5rem }
 
 .example-notice { margin: 0; color: var(--muted-foreground); font-size: 0.9rem }
 
+.disputes { display: flex; flex-wrap: wrap; align-items: center; gap: 0.5rem }
+
 .next-step { display: flex; justify-content: end }
 
 /* The scheme's two parts sit side by side where there's room. */

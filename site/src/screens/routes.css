@@ -7,19 +7,6 @@
 .outcome dt + dd { color: var(--foreground); font: 700 1.6rem/1.3 var(--font-heading) }
 .better dt + dd { color: var(--primary-text) }
 
-.disputes { display: flex; flex-wrap: wrap; align-items: center; gap: 0.5rem }
-.disputes label {
-  display: flex;
-  align-items: center;
-  gap: 0.5rem;
-  padding: 0.45rem 0.8rem;
-  border: 1px solid var(--border);
-  border-radius: var(--radius);
-  cursor: pointer;
-}
-.disputes input { margin: 0 }
-.disputes label:has(:checked) { border-color: var(--primary) }
-
 .routes { display: grid; gap: 0.5rem; padding-top: 1.25rem; border-top: 1px solid var(--border) }
 .routes hgroup p { max-width: none }
 .routes > button { justify-self: start }

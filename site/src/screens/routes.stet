@@ -1,12 +1,12 @@
 // The fifth step: choosing what to dispute, from the smallest sets that would raise the award.
 import ../desk
-import ../parts/activity_icon { ActivityIcon }
+import ../parts/dispute_box { DisputeBox }
 import ../parts/points_bar { BarKey, PointsBar }
 import ../rules/activity_set { ActivitySet }
 import ../rules/case { Case }
 import ../rules/phrases { points, the_rate }
 import ../rules/routes
-import ../rules/scheme { Activity, Part, Rate, weekly_pay }
+import ../rules/scheme { Part, Rate, weekly_pay }
 import ../rules/scoring
 import ../rules/support
 
@@ -71,7 +71,9 @@ view Disputes(part: Part) {
     return
   }
   <div class="disputes" role="group" aria-label="Disputes in {part.title}">
-    for activity in @disputed { <DisputeBox activity={activity}/> }
+    for activity in @disputed {
+      <DisputeBox case={desk.case} activity={activity} on.tick={desk.set_argued(activity, value)}/>
+    }
     if scoring.chosen(desk.case, part).size() < @disputed.size {
       <button
         class="small ghost"
@@ -82,19 +84,6 @@ view Disputes(part: Part) {
       </button>
     }
   </div>
-}
-
-view DisputeBox(activity: Activity) {
-  <label>
-    <input
-      type="checkbox"
-      aria-label="Dispute {activity.title}"
-      checked={not desk.case.entry(activity).is_left_out}
-      on.change={desk.set_argued(activity, checked)}
-    />
-    <ActivityIcon activity={activity}/>
-    <span>"{activity.title} " <b>"+{scoring.gain(desk.case, activity)}"</b></span>
-  </label>
 }
 
 view RoutesTo(part: Part, rate: Rate) {
