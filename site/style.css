@@ -13,12 +13,23 @@
 
 body, .shell { background: var(--paper) }
 h2, h3 { font-family: var(--font-heading) }
+:is(h1, h2):focus { outline: none }
 h1 { font-size: 2.1rem; letter-spacing: -0.01em }
 h2 { font-size: 1.4rem }
 h3 { font-size: 1.15rem }
 
 .shell > header { background: var(--card) }
 .brand { font-family: var(--font-heading); font-size: 1.3rem; color: var(--primary-text) }
+
+/* On a tablet the steps need a row of their own. */
+@media (width < 68rem) {
+  .shell > header { flex-wrap: wrap; height: auto; row-gap: 0; padding-block: 0.4rem }
+  .steps { order: 1; flex-basis: 100%; margin-top: 0.4rem }
+}
+@media (width < 24rem) {
+  .shell > header { column-gap: 0.25rem }
+  .shell > header button > svg { display: none }
+}
 
 .step-number {
   display: grid;
@@ -40,7 +51,7 @@ h3 { font-size: 1.15rem }
 main .alert { max-width: none }
 main > .alert { margin-bottom: 1.5rem }
 
-.example-notice { margin: 0; color: var(--muted-foreground); font-size: 0.9rem }
+.example-notice { margin: 0 0 0.9rem; color: var(--muted-foreground); font-size: 0.9rem }
 
 .disputes { display: flex; flex-wrap: wrap; align-items: center; gap: 0.5rem }
 

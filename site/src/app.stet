@@ -39,11 +39,18 @@ view Page() {
 }
 
 view Form(step: Step) {
+  // A keyboard or a screen reader starts each step at its heading.
+  task focus_heading {
+    restart on step
+
+    Window.focus("step-title")
+  }
+
   <title>"{step.heading} · Grounds"</title>
   <main class="flow">
     if desk.case.is_example { <ExampleNotice/> }
     <header class.screen-only={step == :appeal}>
-      <hgroup><h1>{step.heading}</h1><p>{step.intro}</p></hgroup>
+      <hgroup><h1 id="step-title" tabindex="-1">{step.heading}</h1><p>{step.intro}</p></hgroup>
     </header>
     match step {
       :decision => <DecisionScreen/>

@@ -1,10 +1,63 @@
 import test_tabs { css, open_tab }
+import ./helpers { blank_case, example_at }
 
 with test_tabs
 
+test "an adviser goes from a blank form to a letter" {
+  tab = blank_case()
+  tab.type("Claimant’s name", "Ivo Marsh")
+  tab.click("Walking, 3 points")
+  tab.click("The rest scored 0 in Getting around")
+  tab.click("Next: Account")
+  tab.click(css("[role=tab]", showing: "Walking"))
+  tab.click("7 bad days")
+  tab.click("Bad days: Can walk 20 metres at most")
+  tab.click("Appeal")
+  expect tab.texts(css(".marked"))
+    == ["No supporting evidence. This ground rests on my own account alone."]
+
+  tab.click("No evidence supports ground 1")
+  tab.click("Add a document")
+  tab.type("Title", "Physiotherapy note")
+  tab.click("Save document")
+  tab.click("Add a statement from Physiotherapy note")
+  tab.type("Exact words", "Stops after 15 metres.")
+  tab.type("Activity", "Walking")
+  tab.type("Which days", "On most days")
+  tab.type("Description that it fits", "(d) Can walk 20 metres at most")
+  tab.click("Save statement")
+  tab.click("Appeal")
+  expect tab.count(css(".marked")) == 0
+  expect tab.texts(css("cite")) == ["E1, Physiotherapy note"]
+  expect tab.has_text(css(".letter"), "I should have 9 points, which means the lower rate.")
+}
+
 test "an address with an unknown step shows the first" {
-  tab = open_tab("/")
-  tab.click("Start a case")
+  tab = blank_case()
   tab.visit("/?step=nonsense")
   expect tab.texts(css("h1")) == ["The decision"]
+}
+
+test "the next step starts at its top, and Back returns to the last" {
+  tab = example_at("Findings")
+  tab.resize(1000, 500)
+  tab.click("Next: Routes")
+  expect tab.bounding_box(css("h1")).y > 0.0 and tab.is_focused(css("h1"))
+  tab.back()
+  expect tab.texts(css("h1")) == ["Where they differ"]
+}
+
+test "every step fits a phone and a tablet" {
+  tab = example_at("Decision")
+  tab.resize(each(340, 660, 820), 800)
+  for step in Step.all {
+    tab.click(step.label)
+    expect not tab.overflows_horizontally(css("html"))
+  }
+}
+
+test "random use breaks nothing" {
+  set_time_limit(120s)
+  tab = example_at(each(Step.all).label)
+  tab.run_random_steps(60)
 }

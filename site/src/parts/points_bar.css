@@ -51,6 +51,7 @@
 
 /* On a phone the two labels could run into each other, so the second goes under the bar. */
 @media (width < 50rem) {
+  .bar { font-size: 0.85rem }
   .large { margin-bottom: 1.75rem }
   .mark + .mark > span { top: calc(100% + 21px); bottom: auto; translate: -65% }
 }

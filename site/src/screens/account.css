@@ -27,7 +27,8 @@
 }
 
 .questions { display: grid; grid-template-columns: minmax(0, 1fr); gap: 1.4rem }
-.question { display: grid; gap: 0.5rem; min-width: 0 }
+.questions > :global(*) { margin-block: 0 }
+.question { display: grid; grid-template-columns: minmax(0, 1fr); gap: 0.5rem; min-width: 0 }
 .onward { justify-self: end }
 
 .week { display: flex; flex-wrap: wrap; align-items: end; justify-content: space-between; gap: 0.75rem 2rem }

@@ -68,7 +68,7 @@ view Checklist() {
   <div class="card stack">
     <h2>"Before you send it"</h2>
     if @reminders.is_empty() {
-      <p class="success">"Every ground has evidence, and nothing conflicts."</p>
+      <p class="success">"Nothing is missing, and nothing conflicts."</p>
     } else {
       <ul class="reminders">
         for i, reminder in @reminders key i {

@@ -89,25 +89,24 @@ view PartPoints(part: Part) {
           ": {phrases.the_rate(part.rate_for(total))}"
         }
       </p>
+      // Both buttons stay in place, so that a double click on the first can't land on the second.
       <div class="row end">
-        if @blanks > 0 {
-          <button
-            class="small"
-            aria-label="The rest scored 0 in {part.title}"
-            on.click={desk.award_nothing_for_the_rest(part)}
-          >
-            "The rest scored 0"
-          </button>
-        }
-        if @blanks < part.activities().size {
-          <button
-            class="small ghost"
-            aria-label="Clear {part.title}"
-            on.click={desk.clear_awards(part)}
-          >
-            "Clear"
-          </button>
-        }
+        <button
+          class="small"
+          aria-label="The rest scored 0 in {part.title}"
+          disabled={@blanks == 0}
+          on.click={desk.award_nothing_for_the_rest(part)}
+        >
+          "The rest scored 0"
+        </button>
+        <button
+          class="small ghost"
+          aria-label="Clear {part.title}"
+          disabled={@blanks == part.activities().size}
+          on.click={desk.clear_awards(part)}
+        >
+          "Clear"
+        </button>
       </div>
     </div>
   </section>

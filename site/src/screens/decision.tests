@@ -43,3 +43,9 @@ test "the deadline is thirty days after the decision" {
   expect tab.texts(css(".deadline"))
     == ["The appeal was due by 12 March 2001. Ask for more time when you send it."]
 }
+
+test "a double click on the zeros doesn't clear them again" {
+  tab = blank_case()
+  tab.double_click("The rest scored 0 in Getting around")
+  expect tab.texts(css(".part-total"))[1] == "0 points: no award"
+}

@@ -1,5 +1,7 @@
 .comparison { padding: 0.5rem 1rem }
-.comparison :global(td) { padding-block: 0.55rem }
+@media (width >= 50rem) {
+  .comparison :global(td) { padding-block: 0.55rem }
+}
 .later { margin-top: 2rem }
 .gain { color: var(--primary-text) }
 
@@ -12,4 +14,10 @@
   height: 1.7rem;
   border-radius: 5px;
   background: var(--muted);
+}
+
+/* A tablet has the table, but no room in it for the descriptions' words. */
+@media (48rem <= width < 68rem) {
+  .description > span { display: none }
+  .effect, .comparison a { white-space: normal }
 }
