@@ -52,6 +52,8 @@ pub fn Account.days_at(self, level: Level) -> Days {
 }
 
 pub fn Account.applies(self, level: Level) -> Bool {
+  claim if @is_complete() and not @is_risky { result == (@on_most_days() == level) }
+
   is_unsafe = @is_risky and @bad_day == level and (@bad_days else 0) >= risky_days
   @days_at(level) >= most_days or is_unsafe
 }
@@ -69,7 +71,8 @@ pub fn Account.counted(self) -> Level? {
     (@good_day == level or @bad_day == level) and @days_at(level) > 1
   }
 
-  // Nobody is scored below even their good days.
+  // Nobody is scored below their good days, or below what most of their week is like.
+  claim if result is some(level) and @on_most_days() is some(usual) { not usual.is_above(level) }
   claim if result is some(level) and @on_good_days() is some(good) { not good.is_above(level) }
 
   if not @is_complete() or @is_back_to_front() { return none }

@@ -40,6 +40,11 @@ pub fn grounds(case: Case) -> List<Ground> {
 }
 
 pub fn is_argued(case: Case, activity: Activity) -> Bool {
+  // The letter's totals count the chosen disputes, so each of those has to be one of its grounds.
+  claim result
+    == (scoring.is_scored(case, activity.part)
+      and scoring.chosen(case, activity.part).has(activity))
+
   scoring.is_scored(case, activity.part)
     and scoring.gain(case, activity) > 0
     and not case.entry(activity).is_left_out

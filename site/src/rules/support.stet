@@ -26,6 +26,16 @@ pub fn is_quotable(case: Case, statement: Statement) -> Bool {
 
 // The claimant's own words are quoted, but only a document is supporting evidence.
 pub fn is_supported(case: Case, activity: Activity) -> Bool {
+  // A ground never passes as supported unless a document describes at least what it claims.
+  claim if result {
+    case.entry(activity).account.counted() is some(claimed)
+      and any statement in case.evidence.statements {
+        statement.activity == activity
+          and statement.source is :document(_)
+          and Int(statement.level) >= Int(claimed)
+      }
+  }
+
   case.evidence.statements.any(statement => {
     statement.activity == activity
       and statement.source is :document(_)
