@@ -7,7 +7,7 @@ import ./descriptions { in_first_person }
 import ./evidence { Exhibit }
 import ./phrases { description, points, the_rate }
 import ./routes
-import ./scheme { Part, Rate, scheme_name }
+import ./scheme { Activity, Level, Part, Rate, scheme_name }
 import ./scoring
 
 pub type Block =
@@ -33,18 +33,17 @@ pub fn letter(case: Case) -> List<Block> {
   blocks
 }
 
-pub fn as_text(blocks: [Block]) -> Text {
-  blocks
-      .map(block => match block {
-        :title(text) | :heading(text) => "{text}\n{"-".repeat(text.char_count())}"
-        :detail(name, value) => "{name}: {value}"
-        :paragraph(text) => text
-        :quote(words, citation) => "    “{words}”\n    ({citation})"
-        :warning(text) => "[{text}]"
-        :signature => "Signed: ____________________    Date: ____________"
-      })
-      .join("\n\n")
-    + "\n"
+pub fn as_text(blocks: [Block]) -> Text { blocks.map(block_text).join("\n\n") + "\n" }
+
+fn block_text(block: Block) -> Text {
+  match block {
+    :title(text) | :heading(text) => "{text}\n{"-".repeat(text.char_count())}"
+    :detail(name, value) => "{name}: {value}"
+    :paragraph(text) => text
+    :quote(words, citation) => "    “{words}”\n    ({citation})"
+    :warning(text) => "[{text}]"
+    :signature => "Signed: ____________________    Date: ____________"
+  }
 }
 
 // A detail that nobody has given is left as a visible gap.
@@ -93,7 +92,9 @@ fn request(case: Case, part: Part, grounds: [Ground]) -> List<Block> {
 fn enough_for(case: Case, part: Part, rate: Rate, grounds: [Ground]) -> Text? {
   route = try routes.route_in_appeal(case, part, rate)
   needed = grounds.filter(ground => route.has(ground.activity))
-  "The {points(part.threshold(rate))} for {the_rate(rate)} are reached by {numbered(needed)}{if needed.size == 1 { " alone" } else { " together" }}."
+  how = if needed.size == 1 { "alone" } else { "together" }
+  threshold = points(part.threshold(rate))
+  "The {threshold} for {the_rate(rate)} are reached by {numbered(needed)} {how}."
 }
 
 fn numbered(grounds: [Ground]) -> Text {
@@ -104,16 +105,19 @@ fn argue(ground: Ground) -> List<Block> {
   claim result.has(:warning(no_evidence)) == not ground.has_evidence()
 
   activity = ground.activity
+  (awarded, claimed) = (finding(activity, ground.awarded), finding(activity, ground.claimed))
   var blocks: List<Block> = [
     :heading("Ground {ground.number}: {activity.title}"),
-    :paragraph(
-      "The decision found {description(activity, ground.awarded)}, for {points(activity.points(ground.awarded))}. It should have found {description(activity, ground.claimed)}, for {points(activity.points(ground.claimed))}."
-    ),
+    :paragraph("The decision found {awarded}. It should have found {claimed}."),
     :paragraph(my_week(ground)),
   ]
   for quote in ground.quotes { blocks.push(:quote(quote.statement.words, citation(quote))) }
   if not ground.has_evidence() { blocks.push(:warning(no_evidence)) }
   blocks
+}
+
+fn finding(activity: Activity, level: Level) -> Text {
+  "{description(activity, level)}, for {points(activity.points(level))}"
 }
 
 fn my_week(ground: Ground) -> Text {
@@ -148,8 +152,8 @@ fn reason(account: Account) -> Str {
 
 fn citation(quote: Quote) -> Text {
   exhibit = quote.exhibit else return "My own words"
-  page = quote.statement.page
-  "{exhibit.label()}, {exhibit.document.title}{if page.is_empty() { "" } else { ", page {page}" }}"
+  (document, page) = ("{exhibit.label()}, {exhibit.document.title}", quote.statement.page)
+  if page.is_empty() { document } else { "{document}, page {page}" }
 }
 
 // Only the documents that a ground cites are listed.
