@@ -90,8 +90,5 @@ spec fn level_after(case: Case, activity: Activity, won: ActivitySet) -> Level {
 pub proof fn dropping(case: Case, part: Part, won: ActivitySet, activity: Activity) {
   require won.has(activity)
   claim rescored(case, part, won.without(activity))
-      == rescored(case, part, won)
-        - if activity.part == part { gain(case, activity) } else { 0 } by {
-    cases activity
-  }
+    == rescored(case, part, won) - if activity.part == part { gain(case, activity) } else { 0 }
 }
