@@ -63,3 +63,11 @@ test "a statement is removed only after a yes" {
   tab.click("Remove")
   expect not tab.is_visible(own_words) and tab.count(css("blockquote")) == 2
 }
+
+test "a statement that's no longer from a document loses its page" {
+  tab = example_at("Account")
+  tab.click(css("[aria-label^='Correct “Grip']"))
+  tab.type("Who said it", "Adviser’s note")
+  tab.click("Save statement")
+  expect tab.texts(css("figcaption strong"))[1] == "Adviser’s note"
+}

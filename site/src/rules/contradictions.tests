@@ -54,3 +54,12 @@ test "needing to be fed doesn't fit with cooking unaided" {
   case.change_entry(:cooking, entry => entry.account = Account { bad_days: 0, good_day: :a })
   expect all_flags(case) == [Flag { activity: :eating, contradiction: :unlike(:cooking, :e) }]
 }
+
+test "using stairs unaided is questioned from a walk of 20 metres, and not from 50" {
+  var case = Case {}
+  case.change_entry(:stairs, entry => entry.account = Account { bad_days: 0, good_day: :a })
+  case.change_entry(:walking, entry => entry.account = Account { bad_days: 7, bad_day: :c })
+  expect all_flags(case).is_empty()
+  case.change_entry(:walking, entry => entry.account.bad_day = :d)
+  expect all_flags(case) == [Flag { activity: :walking, contradiction: :unlike(:stairs, :d) }]
+}

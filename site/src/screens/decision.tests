@@ -29,8 +29,10 @@ test "choosing other points replaces the first choice" {
 test "what's entered is still there after a reload" {
   tab = blank_case()
   tab.type("Claimant’s name", "Ivo Marsh")
+  tab.type("Reference", "R-7")
   tab.click("Cooking, 3 points")
   tab.reload()
+  expect tab.value("Reference") == "R-7"
   expect tab.value("Claimant’s name") == "Ivo Marsh"
   expect tab.is_checked("Cooking, 3 points")
 }

@@ -42,3 +42,23 @@ test "a blank case has nothing to compare" {
   expect tab.texts(css(".effect")) == List.filled(10, Text("Unfinished"))
   expect tab.texts(css("h2")) == ["No contradictions"]
 }
+
+test "an account that's milder than its evidence, or at odds with itself, is explained" {
+  tab = example_at("Account")
+  tab.click("0 bad days")
+  tab.click("Good days: Can cook a simple meal unaided")
+  expect tab.texts(css(".flags strong"))[0]
+    == "A statement describes more difficulty than the account"
+  tab.click("On to eating and drinking")
+  tab.click("Bad days: Has to be fed by someone else")
+  expect tab.texts(css(".flags .detail"))[1]
+    == "On most days the account has (e) “Has to be fed by someone else”, and yet (a) “Can cook a simple meal unaided”."
+}
+
+test "a dispute isn't called useless while its part's points are half entered" {
+  tab = example_at("Decision")
+  tab.click("Clear Getting around")
+  tab.click("Walking, 3 points")
+  tab.click("Findings")
+  expect tab.texts(css(".effect"))[7..] == ["Disputed", "Unfinished", "Unfinished"]
+}

@@ -96,3 +96,11 @@ test "a part has no routes until its points are entered" {
   expect tab.texts(css("{living} p")) == ["First enter all of its points from the decision."]
   expect tab.is_visible("Nothing in the account so far scores more than the decision did.")
 }
+
+test "a route's bar has its own disputes, and the threshold of its own rate" {
+  tab = example_at("Routes")
+  first = "{living} [data-rate=higher] li:first-child"
+  (bar, mark) = (tab.bounding_box(css("{first} .bar")), tab.bounding_box(css("{first} .mark")))
+  expect ((mark.x - bar.x) / bar.width * 18.0).round() == 16.0
+  expect tab.texts(css("{first} .block:not(.awarded)")) == ["+3", "+2", "+2", "+4"]
+}

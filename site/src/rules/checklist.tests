@@ -1,0 +1,10 @@
+import time
+import ./example { example_case }
+
+test "each missing detail is pointed out" {
+  case = example_case(decided_on: time.Date.of(2026, 12, 1))
+  expect reminders(case) == [:unsupported([2, 5, 7]), :contradictions(3)]
+  expect reminders(Case { ..case, claimant: " " }).has(:missing_details)
+  expect reminders(Case { ..case, reference: "" }).has(:missing_details)
+  expect reminders(Case { ..case, decided_on: none }).has(:missing_details)
+}
