@@ -4,6 +4,7 @@ import router
 import site
 import widgets/dialog
 import widgets/toasts
+import widgets/tooltips
 import ./case_files { CaseMenu, ExampleNotice }
 import ./desk
 import ./screens/decision { DecisionScreen }
@@ -35,6 +36,7 @@ view Page() {
     if desk.has_case { <Form key={desk.opening} step={@step}/> } else { <Welcome/> }
     <dialog.ConfirmDialog/>
     <toasts.ToastList/>
+    <tooltips.Tooltips/>
   </div>
 }
 

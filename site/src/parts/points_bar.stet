@@ -43,7 +43,7 @@ pub view PointsBar(
         class="block"
         class.unsupported={not support.is_supported(case, activity)}
         style.width="{F64(gain) * @percent_a_point}%"
-        title={activity.title}
+        data-tip={activity.title}
       >
         <ActivityIcon activity={activity}/>
         "+{gain}"

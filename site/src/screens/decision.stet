@@ -124,7 +124,7 @@ view ActivityPoints(activity: Activity) {
     </div>
     <div class="choices" role="radiogroup" aria-label="Points for {activity.title}">
       for level in Level.all {
-        <label title={describe(activity, level)}>
+        <label data-tip={describe(activity, level)}>
           <input
             type="radio"
             name="awarded-{activity.name}"

@@ -51,3 +51,10 @@ test "a double click on the zeros doesn't clear them again" {
   tab.double_click("The rest scored 0 in Getting around")
   expect tab.texts(css(".part-total"))[1] == "0 points: no award"
 }
+
+test "resting on some points shows their description" {
+  tab = blank_case()
+  tab.hover("Cooking, 8 points")
+  wait(1s)
+  expect tab.texts(css("[role=tooltip]")) == ["Cannot cook at all"]
+}
