@@ -8,9 +8,10 @@ import ./scheme { Activity }
 // A statement backs the account if it describes at least as much difficulty as the description that
 // counts. One about bad days does so only if there are enough of those days to count.
 pub fn backs(statement: Statement, account: Account) -> Bool {
-  claim if result {
-    account.counted() is some(level) and Int(statement.level) >= Int(level)
-  }
+  claim result
+    == (account.counted() is some(level)
+      and Int(statement.level) >= Int(level)
+      and (statement.when != :bad_days or account.has_enough_bad_days()))
 
   claim if statement.when != :bad_days and account.counted() == statement.level { result }
 
