@@ -59,7 +59,15 @@ pub fn route_in_appeal(case: Case, part: Part, rate: Rate) -> ActivitySet? {
       and route.is_within(scoring.chosen(case, part))
   }
 
+  claim if result is some(route) { is_smallest(case, part, rate, route) }
+
+  // There's one whenever the appeal as a whole would reach a rate that isn't paid yet.
+  claim (result is not none)
+    == (is_open(case, part, rate)
+      and scoring.rescored(case, part, scoring.chosen(case, part)) >= part.threshold(rate))
+
   chosen = scoring.chosen(case, part)
+  proof holds_a_route(case, part, rate, chosen)
   routes_to(case, part, rate).first_where(route => route.is_within(chosen))
 }
 
@@ -103,13 +111,39 @@ spec fn is_smallest(case: Case, part: Part, rate: Rate, set: ActivitySet) -> Boo
   }
 }
 
+// A set that's enough can be cut down to a route, by dropping spare disputes one at a time.
+proof fn holds_a_route(case: Case, part: Part, rate: Rate, set: ActivitySet) {
+  claim if scoring.rescored(case, part, set) >= part.threshold(rate) {
+    any route: ActivitySet {
+      route.is_within(set) and is_smallest(case, part, rate, route)
+    }
+  }
+
+  decreases set.size()
+
+  spare = Activity.all.first_where(activity => {
+    set.has(activity)
+      and scoring.rescored(case, part, set.without(activity)) >= part.threshold(rate)
+  })
+
+  if spare is some(activity) { holds_a_route(case, part, rate, set.without(activity)) }
+}
+
 // Whether a route would still be enough if the tribunal also took away every point that's at risk.
 pub fn survives_losses(case: Case, part: Part, rate: Rate, route: ActivitySet) -> Bool {
+  claim result == (scoring.rescored_at_worst(case, part, route) >= part.threshold(rate))
+
   scoring.total_if_won(case, part, route) - scoring.total_at_risk(case, part)
     >= part.threshold(rate)
 }
 
 // Whether winning or losing this dispute could make the difference to some rate.
 pub fn could_raise_award(case: Case, activity: Activity) -> Bool {
+  claim result == any rate: Rate {
+    is_open(case, activity.part, rate) and any set: ActivitySet {
+      set.has(activity) and is_smallest(case, activity.part, rate, set)
+    }
+  }
+
   Rate.all.any(rate => routes_to(case, activity.part, rate).any(route => route.has(activity)))
 }

@@ -1,5 +1,5 @@
 // Compares the decision with the claimant's account, and adds up the points.
-import ./activity_set { ActivitySet }
+import ./activity_set { ActivitySet, no_activities }
 import ./case { Case }
 import ./scheme { Activity, Level, Part, Points }
 
@@ -7,6 +7,11 @@ import ./scheme { Activity, Level, Part, Points }
 pub data Dispute { key activity: Activity, awarded: Level, claimed: Level }
 
 pub fn dispute_over(case: Case, activity: Activity) -> Dispute? {
+  claim (result is not none)
+    == (case.entry(activity).awarded is some(given)
+      and case.entry(activity).account.counted() is some(told)
+      and Int(told) > Int(given))
+
   entry = case.entry(activity)
   awarded = try entry.awarded
   claimed = try entry.account.counted()
@@ -21,6 +26,10 @@ pub fn gain(case: Case, activity: Activity) -> Points {
 
 // The points that the decision gave and the account doesn't bear out, which a tribunal could take.
 pub fn at_risk(case: Case, activity: Activity) -> Points {
+  claim result
+    == awarded_points(case, activity)
+      - activity.points(level_at_worst(case, activity, no_activities))
+
   counted = case.entry(activity).account.counted() else return 0
   max(awarded_points(case, activity) - activity.points(counted), 0)
 }
@@ -31,6 +40,10 @@ pub fn awarded_points(case: Case, activity: Activity) -> Points {
 
 // A part's total means nothing until all of its points have been entered.
 pub fn is_scored(case: Case, part: Part) -> Bool {
+  claim result == not any activity: Activity {
+    activity.part == part and case.entry(activity).awarded is none
+  }
+
   Activity.all.all(activity => activity.part != part or case.entry(activity).awarded is not none)
 }
 
@@ -46,15 +59,29 @@ pub fn disputed(case: Case, part: Part) -> ActivitySet {
 
 // The disputes that the adviser has kept in the appeal.
 pub fn chosen(case: Case, part: Part) -> ActivitySet {
+  claim every activity: Activity {
+    result.has(activity)
+      == (activity.part == part
+        and dispute_over(case, activity) is not none
+        and not case.entry(activity).is_left_out)
+  }
+
   open = disputed(case, part)
   ActivitySet.where_true(activity => open.has(activity) and not case.entry(activity).is_left_out)
 }
 
 pub fn awarded_total(case: Case, part: Part) -> Int {
+  claim result == rescored(case, part, no_activities)
+
   part_sum(part, activity => awarded_points(case, activity))
 }
 
 pub fn total_at_risk(case: Case, part: Part) -> Int {
+  // Whichever disputes are won, this is what a tribunal could still take away.
+  claim every won: ActivitySet {
+    result == rescored(case, part, won) - rescored_at_worst(case, part, won)
+  }
+
   part_sum(part, activity => at_risk(case, activity))
 }
 
@@ -84,6 +111,21 @@ spec fn level_after(case: Case, activity: Activity, won: ActivitySet) -> Level {
   awarded = case.entry(activity).awarded else return :a
   counted = case.entry(activity).account.counted() else return awarded
   if won.has(activity) and Int(counted) > Int(awarded) { counted } else { awarded }
+}
+
+// The same, if the tribunal also lowers every finding that the account doesn't bear out.
+pub spec fn rescored_at_worst(case: Case, part: Part, won: ActivitySet) -> Int {
+  opaque
+
+  Activity.all.sum(activity => {
+    if activity.part == part { activity.points(level_at_worst(case, activity, won)) } else { 0 }
+  })
+}
+
+spec fn level_at_worst(case: Case, activity: Activity, won: ActivitySet) -> Level {
+  awarded = case.entry(activity).awarded else return :a
+  counted = case.entry(activity).account.counted() else return awarded
+  if won.has(activity) or Int(counted) < Int(awarded) { counted } else { awarded }
 }
 
 // Dropping a dispute costs exactly its gain, whatever else is won.
