@@ -1,17 +1,13 @@
 // Saving the open case as a file, opening such a file, and closing the case.
 import browser
 import icons { Icon }
-import json { Json }
 import router
 import widgets/dialog
 import widgets/menus
 import widgets/toasts
 import ./desk
 import ./rules/case { Case }
-
-// Every field of a Case has a default, so without this wrapper any JSON object would open as one.
-data CaseFile { appeal_case: Case }
-CaseFile is Json
+import ./rules/case_file { read_case, write_case }
 
 pub fn start(case: Case) {
   desk.open(case)
@@ -22,15 +18,21 @@ pub action open_file(file: File) {
   skip if running
 
   text = await Files.read_text(file) else ""
-  match json.try_decode<CaseFile>(text) {
-    some(opened) => start(opened.appeal_case)
+  match read_case(text) {
+    some(case) => start(case)
     none =>
       toasts.show("That file isn’t a case saved from this form, or it’s damaged.", kind: :error)
   }
 }
 
 fn save_copy() {
-  Files.download(File([json.encode(CaseFile { appeal_case: desk.case })], "appeal-case.json"))
+  match write_case(desk.case) {
+    some(text) => Files.download(File([text], "appeal-case.json"))
+    none => toasts.show(
+      "A document has no title, or a statement has no words. Correct it under Evidence, and save again.",
+      kind: :error,
+    )
+  }
 }
 
 pub action ask_to_close() {

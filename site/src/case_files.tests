@@ -1,3 +1,4 @@
+import json
 import test_tabs { BrowserTab, css, open_tab }
 import ./helpers { blank_case, example_at }
 
@@ -94,4 +95,63 @@ test "a saved case that can't be read is reported" {
   expect tab.is_visible(
     "The case that was saved in this browser couldn’t be read. Open a copy if you have one."
   )
+}
+
+// A case with one ground, which cites one document.
+fn saved_case(title: Str, words: Str) -> Text {
+  json.fill(
+    `{"entries":[["walking",{"awarded":"a","account":{"bad_days":7,"bad_day":"d"}}],["stairs",{"awarded":"a"}],["journeys",{"awarded":"a"}]],"evidence":{"documents":[{"id":1,"title":?}],"statements":[{"id":1,"activity":"walking","source":{"document":1},"words":?,"level":"d","when":"most_days"}]}}`,
+    title,
+    words,
+  )
+}
+
+const blanks: List<(Text, Text)> = [
+  ("", ""),
+  ("", "Stops."),
+  ("Note", ""),
+  (" ", "Stops."),
+  ("Note", "\n\u{a0}\u{200b}"),
+]
+
+test "a file opens if its document has a title and its statement has words" {
+  tab = open_tab("/")
+  choose_file(tab, "\{\"appeal_case\":{saved_case("Note", "Stops.")}}".bytes)
+  tab.click("Appeal")
+  expect tab.texts(css(".letter :is(blockquote > *, .marked)")) == ["“Stops.”", "E1, Note"]
+}
+
+test "a file with a blank title or blank words is refused" {
+  (title, words) = each(blanks)
+  tab = open_tab("/")
+  choose_file(tab, "\{\"appeal_case\":{saved_case(title, words)}}".bytes)
+  expect tab.is_visible("That file isn’t a case saved from this form, or it’s damaged.")
+  expect tab.is_visible("Start a case")
+}
+
+test "a blank that's already in the browser isn't quoted, and its ground is marked" {
+  (title, words) = each(blanks)
+  tab = open_tab("/?step=appeal")
+  tab.store(:local, "appeal", "\{\"case\":{saved_case(title, words)}}")
+  expect tab.texts(css(".letter :is(blockquote > *, .marked)"))
+    == ["No supporting evidence. This ground rests on my own account alone."]
+  expect tab.is_visible("No documents are cited.")
+}
+
+test "no copy is saved that wouldn't open again" {
+  tab = open_tab("/?step=evidence")
+  tab.store(:local, "appeal", "\{\"case\":{saved_case("Note", "")}}")
+  tab.click("Case")
+  tab.click("Save a copy")
+  expect tab.downloads().is_empty()
+  expect tab.is_visible(
+    "A document has no title, or a statement has no words. Correct it under Evidence, and save again."
+  )
+
+  tab.click("Correct “”")
+  tab.type("Exact words", "Stops.")
+  tab.click("Save statement")
+  tab.click("Case")
+  tab.click("Save a copy")
+  expect tab.downloads().size == 1
 }

@@ -27,7 +27,7 @@ type Missing { message: Text }
 fn Draft.finish(self) -> Statement {
   source = @source else fail Missing { message: "Choose who said it." }
   words = unicode.trim(@words)
-  if words.is_empty() { fail Missing { message: "Enter the words that were said." } }
+  if words.is_blank() { fail Missing { message: "Enter the words that were said." } }
   Statement {
     id: @id,
     source,

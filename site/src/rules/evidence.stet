@@ -97,6 +97,19 @@ pub fn Evidence.from_source(self, source: Source) -> List<Statement> {
   @statements.filter(statement => statement.source == source)
 }
 
+// The forms never save a blank title or blank words, but a case from a file may have held them.
+pub fn Evidence.has_blanks(self) -> Bool {
+  @documents.any(document => document.title.is_blank())
+    or @statements.any(statement => statement.words.is_blank())
+}
+
+// Whether a statement has words to quote, and any document that it's from has a title to cite.
+pub fn Evidence.is_citable(self, statement: Statement) -> Bool {
+  not statement.words.is_blank() and not @documents.any(document => {
+    statement.source == :document(document.id) and document.title.is_blank()
+  })
+}
+
 // Documents are cited as E1, E2 and so on, in the order that they were added.
 pub data Exhibit { key number: Int, document: Document }
 

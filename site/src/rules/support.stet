@@ -22,7 +22,20 @@ pub fn backs(statement: Statement, account: Account) -> Bool {
 }
 
 pub fn is_quotable(case: Case, statement: Statement) -> Bool {
-  is_from_claimant(statement.source) and backs(statement, case.entry(statement.activity).account)
+  claim result
+    == (backs(statement, case.entry(statement.activity).account)
+      and not statement.words.is_blank()
+      and match statement.source {
+        :claimant => true
+        :document(id) => every document in case.evidence.documents {
+          document.id != id or not document.title.is_blank()
+        }
+        :assessor | :adviser => false
+      })
+
+  is_from_claimant(statement.source)
+    and case.evidence.is_citable(statement)
+    and backs(statement, case.entry(statement.activity).account)
 }
 
 // The claimant's own words are quoted, but only a document is supporting evidence.
@@ -32,9 +45,19 @@ pub fn is_supported(case: Case, activity: Activity) -> Bool {
     case.entry(activity).account.counted() is some(claimed)
       and any statement in case.evidence.statements {
         statement.activity == activity
-          and statement.source is :document(_)
+          and not statement.words.is_blank()
           and Int(statement.level) >= Int(claimed)
+          and any document in case.evidence.documents {
+            statement.source == :document(document.id) and not document.title.is_blank()
+          }
       }
+  }
+
+  // Nor is a ground marked when a document does back it.
+  claim every statement in case.evidence.statements {
+    if statement.activity == activity and statement.source != :claimant {
+      result or not is_quotable(case, statement)
+    }
   }
 
   case.evidence.statements.any(statement => {

@@ -146,7 +146,7 @@ view DocumentForm(start: Document, on.close) {
       author: unicode.trim(@draft.author),
     }
 
-    @is_untitled = document.title.is_empty()
+    @is_untitled = document.title.is_blank()
     if @is_untitled { return }
     desk.change(case => case.evidence.put_document(document))
     on.close()

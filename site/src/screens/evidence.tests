@@ -65,3 +65,17 @@ test "a statement isn't saved against a document that another tab has removed" {
   expect tab.is_visible("That document has been removed. Choose another source.")
   expect tab.value("Exact words") == "I cooked again."
 }
+
+test "a title or a statement that's only a zero-width space isn't saved" {
+  tab = example_at("Evidence")
+  tab.click("Add a document")
+  tab.type("Title", "\u{200b}")
+  tab.click("Save document")
+  expect tab.is_visible("Give the document a title.")
+  tab.click("Cancel")
+
+  tab.click(css("[aria-label^='Correct “Grip']"))
+  tab.type("Exact words", "\u{200b}")
+  tab.click("Save statement")
+  expect tab.is_visible("Enter the words that were said.")
+}

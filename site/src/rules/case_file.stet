@@ -1,0 +1,25 @@
+// Reads and writes the copy of a case that's kept as a file.
+import json { Json }
+import ./case { Case }
+
+// Every field of a Case has a default, so without this wrapper any JSON object would open as one.
+data CaseFile { appeal_case: Case }
+CaseFile is Json { is_saved = true }
+
+pub fn read_case(text: Str) -> Case? {
+  claim if result is some(case) {
+    (every document in case.evidence.documents { not document.title.is_blank() })
+      and every statement in case.evidence.statements { not statement.words.is_blank() }
+  }
+
+  case = (try json.try_decode<CaseFile>(text)).appeal_case
+  if case.evidence.has_blanks() { none } else { case }
+}
+
+// It's none for a case that wouldn't open again.
+pub fn write_case(case: Case) -> Text? {
+  claim (result is none) == case.evidence.has_blanks()
+  claim if result is some(text) { read_case(text) == case }
+
+  if case.evidence.has_blanks() { none } else { json.encode(CaseFile { appeal_case: case }) }
+}
