@@ -70,6 +70,7 @@ fn quotes_for(case: Case, activity: Activity) -> List<Quote> {
     quote.statement.activity == activity and is_supplied(case, quote)
   }
 
+  claim result.map(quote => quote.statement) == backing(case, activity)
   claim result.any(quote => quote.exhibit is not none) == support.is_supported(case, activity)
 
   var quotes = List<Quote>()
@@ -82,14 +83,21 @@ fn quotes_for(case: Case, activity: Activity) -> List<Quote> {
   quotes
 }
 
+spec fn backing(case: Case, activity: Activity) -> [Statement] {
+  case.evidence.statements.filter(
+    statement => statement.activity == activity and support.is_quotable(case, statement)
+  )
+}
+
 // A ground says only what the case does, and has evidence just when a document backs it.
-spec fn is_faithful(case: Case, ground: Ground) -> Bool {
+pub spec fn is_faithful(case: Case, ground: Ground) -> Bool {
   entry = case.entry(ground.activity)
   entry.awarded == ground.awarded
     and entry.account == ground.account
     and entry.account.counted() == ground.claimed
     and Int(ground.claimed) > Int(ground.awarded)
     and ground.has_evidence() == support.is_supported(case, ground.activity)
+    and ground.quotes.map(quote => quote.statement) == backing(case, ground.activity)
     and every quote in ground.quotes {
       quote.statement.activity == ground.activity and is_supplied(case, quote)
     }

@@ -5,6 +5,7 @@ import ./appeal { Ground, Quote }
 import ./case { Case }
 import ./descriptions { in_first_person }
 import ./evidence { Exhibit }
+import ./letter_spec { lines }
 import ./phrases { description, points, the_rate }
 import ./routes
 import ./scheme { Activity, Level, Part, Rate, scheme_name }
@@ -102,7 +103,9 @@ fn numbered(grounds: [Ground]) -> Text {
 }
 
 fn argue(ground: Ground) -> List<Block> {
+  proved require ground.account.counted() == ground.claimed
   claim result.has(:warning(no_evidence)) == not ground.has_evidence()
+  claim lines(result) == letter_spec.argument(ground, ground.has_evidence())
 
   activity = ground.activity
   (awarded, claimed) = (finding(activity, ground.awarded), finding(activity, ground.claimed))
@@ -111,16 +114,27 @@ fn argue(ground: Ground) -> List<Block> {
     :paragraph("The decision found {awarded}. It should have found {claimed}."),
     :paragraph(my_week(ground)),
   ]
-  for quote in ground.quotes { blocks.push(:quote(quote.statement.words, citation(quote))) }
+  spec start = lines(blocks)
+  for at, quote in ground.quotes {
+    invariant lines(blocks) == start + ground.quotes[..at].map(letter_spec.quoted)
+
+    blocks.push(:quote(quote.statement.words, citation(quote)))
+  }
+
   if not ground.has_evidence() { blocks.push(:warning(no_evidence)) }
   blocks
 }
 
 fn finding(activity: Activity, level: Level) -> Text {
+  claim result == letter_spec.scored(activity, level)
+
   "{description(activity, level)}, for {points(activity.points(level))}"
 }
 
 fn my_week(ground: Ground) -> Text {
+  proved require ground.account.counted() == ground.claimed
+  claim result == letter_spec.week(ground).join(" ")
+
   (activity, account) = (ground.activity, ground.account)
   bad_days = account.bad_days else panic("a ground's account is complete")
   var sentences = List<Text>()
@@ -138,10 +152,13 @@ fn my_week(ground: Ground) -> Text {
   }
 
   sentences.push("Description ({ground.claimed.name}) counts because {reason(account)}.")
+  prove sentences == letter_spec.week(ground)
   sentences.join(" ")
 }
 
 fn on_days(count: Int, kind: Str) -> Text {
+  claim if 1 <= count <= 7 { result == letter_spec.days(count, kind) }
+
   if count == days_in_week { return "Every day" }
   "On my {count.with_noun("{kind} day", "{kind} days")} a week"
 }

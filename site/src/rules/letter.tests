@@ -71,6 +71,28 @@ test "the letter calls grounds enough only if they're all in it" {
   expect paragraphs(case)[2].ends_with("7 points, which would not change the award.")
 }
 
+test "an answer about a kind of day that the week doesn't have is never stated" {
+  var case = example_case()
+  case.change_entry(:cooking, entry => entry.account = Account {
+    bad_days: 0,
+    good_day: :c,
+    bad_day: :e,
+    is_risky: true,
+  })
+
+  expect paragraphs(case)[4]
+    == "Every day, I need prompting to cook a simple meal. Description (c) counts because it is true on most days."
+
+  case.change_entry(:cooking, entry => entry.account = Account {
+    bad_days: 7,
+    good_day: :a,
+    bad_day: :e,
+  })
+
+  expect paragraphs(case)[4]
+    == "Every day, I cannot cook at all. Description (e) counts because it is true on most days."
+}
+
 test "there's no letter without a ground" { expect letter(Case {}).is_empty() }
 
 test "nothing that the assessor or the adviser says changes the letter" (
