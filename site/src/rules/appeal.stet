@@ -22,11 +22,7 @@ pub fn Ground.has_evidence(self) -> Bool { @quotes.any(quote => quote.exhibit is
 
 pub fn grounds(case: Case) -> List<Ground> {
   claim every i in 0..result.size { result[i].number == i + 1 }
-  claim every ground in result { is_faithful(case, ground) }
-
-  // Each dispute that the adviser kept has one ground, and nothing else has any.
-  claim result.map(ground => ground.activity)
-    == Activity.all.filter(activity => is_argued(case, activity))
+  claim are_grounds_of(case, result)
 
   var found = List<Ground>()
   for at, activity in Activity.all {
@@ -89,8 +85,15 @@ spec fn backing(case: Case, activity: Activity) -> [Statement] {
   )
 }
 
+// Each dispute that the adviser kept has one ground, and nothing else has any.
+pub spec fn are_grounds_of(case: Case, grounds: [Ground]) -> Bool {
+  grounds.map(ground => ground.activity)
+      == Activity.all.filter(activity => is_argued(case, activity))
+    and every ground in grounds { is_faithful(case, ground) }
+}
+
 // A ground says only what the case does, and has evidence just when a document backs it.
-pub spec fn is_faithful(case: Case, ground: Ground) -> Bool {
+spec fn is_faithful(case: Case, ground: Ground) -> Bool {
   entry = case.entry(ground.activity)
   entry.awarded == ground.awarded
     and entry.account == ground.account

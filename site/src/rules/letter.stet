@@ -70,6 +70,8 @@ fn or_gap(text: Str) -> Text {
 }
 
 fn request(case: Case, part: Part, grounds: [Ground]) -> List<Block> {
+  claim lines(result) == letter_spec.request(case, part, grounds)
+
   in_part = grounds.filter(ground => ground.activity.part == part)
   if in_part.is_empty() { return [] }
 
@@ -86,19 +88,35 @@ fn request(case: Case, part: Part, grounds: [Ground]) -> List<Block> {
     "{part.title}: the decision gave me {points(before)}, which means {the_rate(was)}.",
     "On {numbered(in_part)}, with the other findings unchanged, I should have {points(after)}, {outcome}.",
   ]
+  prove sentences == letter_spec.totals(case, part, in_part)
   sentences.append(Rate.all.filter_map(rate => enough_for(case, part, rate, in_part)))
+  prove sentences
+    == letter_spec.totals(case, part, in_part)
+      + letter_spec.enough(case, part, :lower, in_part)
+      + letter_spec.enough(case, part, :higher, in_part)
   [:paragraph(sentences.join(" "))]
 }
 
 fn enough_for(case: Case, part: Part, rate: Rate, grounds: [Ground]) -> Text? {
+  claim if result is some(text) {
+    rate != :nothing and letter_spec.enough(case, part, rate, grounds) == [text]
+  } else {
+    letter_spec.enough(case, part, rate, grounds).is_empty()
+  }
+
   route = try routes.route_in_appeal(case, part, rate)
   needed = grounds.filter(ground => route.has(ground.activity))
   how = if needed.size == 1 { "alone" } else { "together" }
   threshold = points(part.threshold(rate))
+  prove rate != :nothing and the_rate(rate) == "the {rate.name} rate"
+  prove needed == letter_spec.grounds_in(route, grounds)
+  prove threshold == letter_spec.in_points(part.threshold(rate))
   "The {threshold} for {the_rate(rate)} are reached by {numbered(needed)} {how}."
 }
 
 fn numbered(grounds: [Ground]) -> Text {
+  claim result == letter_spec.named(grounds)
+
   phrases.ground_numbers(grounds.map(ground => ground.number))
 }
 

@@ -1,10 +1,13 @@
 // What the letter has to say about a case, word for word. letter.stet is proved to write just this.
 // Nothing here runs, and it mustn't share that file's code, or one slip would change both.
+import ./activity_set { ActivitySet, no_activities }
 import ./appeal { Ground, Quote }
+import ./case { Case }
 import ./descriptions { describe, in_first_person }
 import ./letter { Block }
-import ./phrases { points }
-import ./scheme { Activity, Level }
+import ./routes
+import ./scheme { Activity, Level, Part, Rate }
+import ./scoring
 
 // A Block as a proof sees it, with no limit on the length of its text.
 pub spec type Line =
@@ -30,6 +33,71 @@ spec fn line(block: Block) -> Line {
   }
 }
 
+// Both totals are a tribunal's fresh scoring: of the decision as it stands, and with these grounds.
+pub spec fn request(case: Case, part: Part, grounds: [Ground]) -> List<Line> {
+  opaque
+
+  in_part = grounds.filter(ground => ground.activity.part == part)
+  if in_part.is_empty() { return [] }
+  sentences = totals(case, part, in_part)
+    + enough(case, part, :lower, in_part)
+    + enough(case, part, :higher, in_part)
+  [:paragraph(sentences.join(" "))]
+}
+
+pub spec fn totals(case: Case, part: Part, grounds: [Ground]) -> [[u8]] {
+  before = scoring.rescored(case, part, no_activities)
+  after = scoring.rescored(case, part, scoring.chosen(case, part))
+  (was, would_be) = (award(part, before), award(part, after))
+  outcome = if was == would_be { "would not change the award" } else { "means " + would_be }
+  [
+    "{part.title}: the decision gave me " + in_points(before) + ", which means " + was + ".",
+    "On "
+      + named(grounds)
+      + ", with the other findings unchanged, I should have "
+      + in_points(after)
+      + ", which "
+      + outcome
+      + ".",
+  ]
+}
+
+spec fn award(part: Part, points: Int) -> [u8] {
+  if points >= part.higher_at { return "the higher rate" }
+  if points >= part.lower_at { "the lower rate" } else { "no award" }
+}
+
+// The grounds that are called enough are those of the route that routes.stet proves to be.
+pub spec fn enough(case: Case, part: Part, rate: Rate, grounds: [Ground]) -> [[u8]] {
+  route = routes.route_in_appeal(case, part, rate) else return []
+  needed = grounds_in(route, grounds)
+  how = if needed.size == 1 { " alone." } else { " together." }
+  [
+    "The "
+      + in_points(part.threshold(rate))
+      + " for the {rate.name} rate are reached by "
+      + named(needed)
+      + how,
+  ]
+}
+
+pub spec fn grounds_in(route: ActivitySet, grounds: [Ground]) -> [Ground] {
+  grounds.filter(ground => route.has(ground.activity))
+}
+
+pub spec fn named(grounds: [Ground]) -> [u8] {
+  opaque
+
+  numbers = grounds.map(ground => signed_decimal(ground.number))
+  last = numbers.last() else return "grounds "
+  if numbers.size == 1 { return "ground " + last }
+  "grounds " + numbers[..numbers.size - 1].join(", ") + " and " + last
+}
+
+pub spec fn in_points(count: Int) -> [u8] {
+  decimal_with_commas(count) + if count == 1 { " point" } else { " points" }
+}
+
 pub spec fn argument(ground: Ground, is_supported: Bool) -> List<Line> {
   (activity, awarded, claimed) = (ground.activity, ground.awarded, ground.claimed)
   [
@@ -52,7 +120,7 @@ pub spec fn argument(ground: Ground, is_supported: Bool) -> List<Line> {
 }
 
 pub spec fn scored(activity: Activity, level: Level) -> [u8] {
-  "({level.name}) “{describe(activity, level)}”, for {points(activity.points(level))}"
+  "({level.name}) “{describe(activity, level)}”, for " + in_points(activity.points(level))
 }
 
 // An answer about a kind of day that the week doesn't have is never stated, and nor is its risk.
@@ -93,4 +161,63 @@ pub spec fn quoted(quote: Quote) -> Line {
     some(exhibit) if page == "" => :quote(words, "E{exhibit.number}, {exhibit.document.title}")
     some(exhibit) => :quote(words, "E{exhibit.number}, {exhibit.document.title}, page {page}")
   }
+}
+
+// Whoever adds up the letter's own figures gets the total that it asks for. The grounds that it
+// calls enough do reach their threshold, and wouldn't without any one of them.
+pub proof fn the_figures_add_up(case: Case, part: Part, rate: Rate, grounds: [Ground]) {
+  require appeal.are_grounds_of(case, grounds), scoring.is_scored(case, part)
+
+  spec in_part = grounds.filter(ground => ground.activity.part == part)
+  spec before = scoring.rescored(case, part, no_activities)
+  claim before + in_part.sum(gained) == scoring.rescored(case, part, scoring.chosen(case, part))
+  claim if routes.route_in_appeal(case, part, rate) is some(route) {
+    needed = grounds_in(route, in_part)
+    spare = before + needed.sum(gained) - part.threshold(rate)
+    spare >= 0 and every ground in needed { gained(ground) > spare }
+  }
+
+  gains_add_up(case, part, grounds, scoring.chosen(case, part))
+  prove grounds_in(scoring.chosen(case, part), in_part) == in_part
+  if routes.route_in_appeal(case, part, rate) is some(route) {
+    gains_add_up(case, part, grounds, route)
+    prove every ground in grounds { gained(ground) == scoring.gain(case, ground.activity) }
+    prove every activity: Activity {
+      if route.has(activity) {
+        scoring.rescored(case, part, route.without(activity)) < part.threshold(rate)
+      }
+    }
+
+    prove every ground in grounds_in(route, in_part) {
+      gained(ground) > scoring.rescored(case, part, route) - part.threshold(rate)
+    } by {
+      scoring.dropping(case, part, route, ground.activity)
+    }
+  }
+}
+
+spec fn gained(ground: Ground) -> Int {
+  ground.activity.points(ground.claimed) - ground.activity.points(ground.awarded)
+}
+
+proof fn gains_add_up(case: Case, part: Part, grounds: [Ground], won: ActivitySet) {
+  require appeal.are_grounds_of(case, grounds), scoring.is_scored(case, part)
+  require won.is_within(scoring.chosen(case, part))
+  claim scoring.rescored(case, part, won)
+    == scoring.rescored(case, part, no_activities)
+      + grounds_in(won, grounds.filter(ground => ground.activity.part == part)).sum(gained)
+
+  prove every ground in grounds { gained(ground) == scoring.gain(case, ground.activity) }
+  prove grounds_in(won, grounds.filter(ground => ground.activity.part == part)).sum(gained)
+    == grounds.sum(ground => scoring.gain_in(case, part, won, ground.activity))
+  prove grounds.sum(ground => scoring.gain_in(case, part, won, ground.activity))
+    == grounds
+      .map(ground => ground.activity)
+      .sum(activity => scoring.gain_in(case, part, won, activity))
+  prove Activity.all
+      .filter(activity => appeal.is_argued(case, activity))
+      .sum(activity => scoring.gain_in(case, part, won, activity))
+    == Activity.all.sum(activity => scoring.gain_in(case, part, won, activity))
+
+  scoring.winning(case, part, won)
 }

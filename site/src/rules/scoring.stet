@@ -134,3 +134,22 @@ pub proof fn dropping(case: Case, part: Part, won: ActivitySet, activity: Activi
   claim rescored(case, part, won.without(activity))
     == rescored(case, part, won) - if activity.part == part { gain(case, activity) } else { 0 }
 }
+
+pub spec fn gain_in(case: Case, part: Part, won: ActivitySet, activity: Activity) -> Int {
+  if activity.part == part and won.has(activity) { gain(case, activity) } else { 0 }
+}
+
+// Winning a set of disputes adds their gains to the decision's total.
+pub proof fn winning(case: Case, part: Part, won: ActivitySet) {
+  claim rescored(case, part, won)
+    == rescored(case, part, no_activities)
+      + Activity.all.sum(activity => gain_in(case, part, won, activity))
+
+  prove every activity: Activity {
+    if activity.part == part {
+      activity.points(level_after(case, activity, won))
+        == activity.points(level_after(case, activity, no_activities))
+          + gain_in(case, part, won, activity)
+    }
+  }
+}
