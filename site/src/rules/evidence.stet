@@ -116,6 +116,9 @@ pub data Exhibit { key number: Int, document: Document }
 pub fn Exhibit.label(self) -> Text { "E{@number}" }
 
 pub fn Evidence.exhibits(self) -> List<Exhibit> {
+  claim result.map(exhibit => exhibit.document) == @documents
+  claim every exhibit in result { @exhibit_for(:document(exhibit.document.id)) == exhibit }
+
   List.filled_by(@documents.size, i => Exhibit { number: i + 1, document: @documents[i] })
 }
 

@@ -23,20 +23,37 @@ pub type Block =
 const no_evidence = "No supporting evidence. This ground rests on my own account alone."
 
 pub fn letter(case: Case) -> List<Block> {
+  claim lines(result) == letter_spec.whole(case, appeal.grounds(case))
+
   grounds = appeal.grounds(case)
   if grounds.is_empty() { return [] }
 
   var blocks = opening(case)
   for part in Part.all { blocks.append(request(case, part, grounds)) }
-  for ground in grounds { blocks.append(argue(ground)) }
+  spec start = lines(blocks)
+  prove start
+    == letter_spec.opening(case)
+      + Part.all.flat_map(part => letter_spec.request(case, part, grounds))
+  for at, ground in grounds {
+    invariant lines(blocks) == start + letter_spec.arguments(case, grounds[..at])
+
+    blocks.append(argue(ground))
+  }
+
   blocks.append(enclosures(case, grounds))
   blocks.push(:signature)
   blocks
 }
 
-pub fn as_text(blocks: [Block]) -> Text { blocks.map(block_text).join("\n\n") + "\n" }
+pub fn as_text(blocks: [Block]) -> Text {
+  claim result == blocks.map(letter_spec.written).join("\n\n") + "\n"
+
+  blocks.map(block_text).join("\n\n") + "\n"
+}
 
 fn block_text(block: Block) -> Text {
+  claim result == letter_spec.written(block)
+
   match block {
     :title(text) | :heading(text) => "{text}\n{"-".repeat(text.char_count())}"
     :detail(name, value) => "{name}: {value}"
@@ -49,6 +66,8 @@ fn block_text(block: Block) -> Text {
 
 // A detail that nobody has given is left as a visible gap.
 fn opening(case: Case) -> List<Block> {
+  claim lines(result) == letter_spec.opening(case)
+
   var blocks: List<Block> = [
     :title("Grounds of appeal"),
     :detail("Claimant", or_gap(case.claimant)),
@@ -193,8 +212,15 @@ fn citation(quote: Quote) -> Text {
 
 // Only the documents that a ground cites are listed.
 fn enclosures(case: Case, grounds: [Ground]) -> List<Block> {
+  claim lines(result) == letter_spec.enclosures(case, grounds)
+
   var blocks: List<Block> = [:heading("Evidence relied on")]
-  for exhibit in case.evidence.exhibits() {
+  exhibits = case.evidence.exhibits()
+  for at, exhibit in exhibits {
+    invariant lines(blocks)
+      == [letter_spec.Line.heading("Evidence relied on")]
+        + exhibits[..at].flat_map(done => letter_spec.enclosure(done, grounds))
+
     citing = grounds.filter(ground => ground.quotes.any(quote => quote.exhibit == exhibit))
     if citing.is_empty() { continue }
     blocks.push(:detail(exhibit.label(), "{full_title(exhibit)}. Cited in {numbered(citing)}."))
@@ -205,6 +231,8 @@ fn enclosures(case: Case, grounds: [Ground]) -> List<Block> {
 }
 
 fn full_title(exhibit: Exhibit) -> Text {
+  claim result == letter_spec.full_title(exhibit)
+
   document = exhibit.document
   pieces = [document.title, document.author, document.date.map(phrases.long_date) else ""]
   pieces.filter(piece => not piece.is_empty()).join(", ")

@@ -1,13 +1,17 @@
 // What the letter has to say about a case, word for word. letter.stet is proved to write just this.
 // Nothing here runs, and it mustn't share that file's code, or one slip would change both.
+import unicode
 import ./activity_set { ActivitySet, no_activities }
 import ./appeal { Ground, Quote }
 import ./case { Case }
 import ./descriptions { describe, in_first_person }
+import ./evidence { Exhibit }
 import ./letter { Block }
+import ./phrases { long_date }
 import ./routes
 import ./scheme { Activity, Level, Part, Rate }
 import ./scoring
+import ./support
 
 // A Block as a proof sees it, with no limit on the length of its text.
 pub spec type Line =
@@ -31,6 +35,34 @@ spec fn line(block: Block) -> Line {
     :warning(text) => :warning(text)
     :signature => :signature
   }
+}
+
+pub spec fn whole(case: Case, grounds: [Ground]) -> [Line] {
+  if grounds.is_empty() { return [] }
+  opening(case)
+    + Part.all.flat_map(part => request(case, part, grounds))
+    + arguments(case, grounds)
+    + enclosures(case, grounds)
+    + [:signature]
+}
+
+pub spec fn opening(case: Case) -> [Line] {
+  opaque
+
+  date = if case.decided_on is some(day) { given(long_date(day)) } else { "[not given]" }
+  (if case.is_example { [Line.warning("This is a made-up example. Do not send it.")] } else { [] })
+    + [
+      Line.title("Grounds of appeal"),
+      :detail("Claimant", given(case.claimant)),
+      :detail("Reference", given(case.reference)),
+      :detail("Date of decision", date),
+      :paragraph("I appeal against the decision on my claim for Everyday Support Payment."),
+      :heading("What I ask for"),
+    ]
+}
+
+spec fn given(text: Str) -> [u8] {
+  if unicode.trim(text) == "" { "[not given]" } else { unicode.trim(text) }
 }
 
 // Both totals are a tribunal's fresh scoring: of the decision as it stands, and with these grounds.
@@ -98,7 +130,17 @@ pub spec fn in_points(count: Int) -> [u8] {
   decimal_with_commas(count) + if count == 1 { " point" } else { " points" }
 }
 
+spec fn mark() -> Line {
+  :warning("No supporting evidence. This ground rests on my own account alone.")
+}
+
+pub spec fn arguments(case: Case, grounds: [Ground]) -> [Line] {
+  grounds.flat_map(ground => argument(ground, support.is_supported(case, ground.activity)))
+}
+
 pub spec fn argument(ground: Ground, is_supported: Bool) -> List<Line> {
+  opaque
+
   (activity, awarded, claimed) = (ground.activity, ground.awarded, ground.claimed)
   [
     Line.heading("Ground {ground.number}: {activity.title}"),
@@ -112,11 +154,7 @@ pub spec fn argument(ground: Ground, is_supported: Bool) -> List<Line> {
     :paragraph(week(ground).join(" ")),
   ]
     + ground.quotes.map(quoted)
-    + if is_supported {
-      []
-    } else {
-      [Line.warning("No supporting evidence. This ground rests on my own account alone.")]
-    }
+    + if is_supported { [] } else { [mark()] }
 }
 
 pub spec fn scored(activity: Activity, level: Level) -> [u8] {
@@ -163,10 +201,106 @@ pub spec fn quoted(quote: Quote) -> Line {
   }
 }
 
+pub spec fn enclosures(case: Case, grounds: [Ground]) -> [Line] {
+  opaque
+
+  listed = case.evidence.exhibits().flat_map(exhibit => enclosure(exhibit, grounds))
+  [Line.heading("Evidence relied on")]
+    + if listed.is_empty() { [Line.paragraph("No documents are cited.")] } else { listed }
+}
+
+pub spec fn enclosure(exhibit: Exhibit, grounds: [Ground]) -> List<Line> {
+  citing = grounds.filter(ground => ground.quotes.any(quote => quote.exhibit == exhibit))
+  if citing.is_empty() { return [] }
+  [:detail("E{exhibit.number}", full_title(exhibit) + ". Cited in " + named(citing) + ".")]
+}
+
+pub spec fn full_title(exhibit: Exhibit) -> [u8] {
+  opaque
+
+  document = exhibit.document
+  date = if document.date is some(day) { long_date(day) } else { "" }
+  [document.title, document.author, date].filter(piece => piece != "").join(", ")
+}
+
+// How a block reads in the copy and the download.
+pub spec fn written(block: Block) -> [u8] {
+  match block {
+    :title(text) | :heading(text) => text + "\n" + "-".repeat(text.char_count())
+    :detail(name, value) => name + ": " + value
+    :paragraph(text) => text
+    :quote(words, citation) => "    “" + words + "”\n    (" + citation + ")"
+    :warning(text) => "[" + text + "]"
+    :signature => "Signed: ____________________    Date: ____________"
+  }
+}
+
+// However many grounds there are, none that lacks evidence goes unmarked.
+pub proof fn every_mark_is_there(case: Case, grounds: [Ground]) {
+  claim whole(case, grounds).count(line => line == mark())
+    == grounds.count(ground => not support.is_supported(case, ground.activity))
+
+  only_grounds_quote_and_mark(case, grounds)
+  count_marks(case, grounds)
+}
+
+proof fn count_marks(case: Case, grounds: [Ground]) {
+  claim arguments(case, grounds).count(line => line == mark())
+    == grounds.count(ground => not support.is_supported(case, ground.activity))
+
+  if grounds.last() is some(last) {
+    count_marks(case, grounds[..grounds.size - 1])
+    prove arguments(case, grounds)
+      == arguments(case, grounds[..grounds.size - 1])
+        + argument(last, support.is_supported(case, last.activity))
+    prove last.quotes.map(quoted).count(line => line == mark()) == 0
+  }
+}
+
+// Nothing is quoted that's blank, or that the claimant didn't supply.
+pub proof fn every_quote_was_supplied(case: Case, grounds: [Ground]) {
+  require appeal.are_grounds_of(case, grounds)
+  claim every line in whole(case, grounds) { is_fair_quote(case, line) }
+
+  only_grounds_quote_and_mark(case, grounds)
+  prove every ground in grounds {
+    every line in argument(ground, support.is_supported(case, ground.activity)) {
+      is_fair_quote(case, line)
+    }
+  } by {
+    prove every i in 0..ground.quotes.size {
+      ground.quotes.map(quote => quote.statement)[i] == ground.quotes[i].statement
+        and support.is_quotable(case, ground.quotes[i].statement)
+    }
+
+    prove every quote in ground.quotes { is_fair_quote(case, quoted(quote)) }
+  }
+
+  prove every line in arguments(case, grounds) { is_fair_quote(case, line) }
+}
+
+spec fn is_fair_quote(case: Case, line: Line) -> Bool {
+  :quote(words, _) = line else return true
+  any statement in case.evidence.statements {
+    statement.words == words
+      and not statement.words.is_blank()
+      and statement.source is :claimant | :document(_)
+  }
+}
+
+proof fn only_grounds_quote_and_mark(case: Case, grounds: [Ground]) {
+  claim every line in opening(case) { line is not :quote(_, _) and line != mark() }
+  claim every line in Part.all.flat_map(part => request(case, part, grounds)) {
+    line is :paragraph(_)
+  }
+
+  claim every line in enclosures(case, grounds) { line is not :quote(_, _) | :warning(_) }
+}
+
 // Whoever adds up the letter's own figures gets the total that it asks for. The grounds that it
 // calls enough do reach their threshold, and wouldn't without any one of them.
 pub proof fn the_figures_add_up(case: Case, part: Part, rate: Rate, grounds: [Ground]) {
-  require appeal.are_grounds_of(case, grounds), scoring.is_scored(case, part)
+  require appeal.are_grounds_of(case, grounds), grounds.any(ground => ground.activity.part == part)
 
   spec in_part = grounds.filter(ground => ground.activity.part == part)
   spec before = scoring.rescored(case, part, no_activities)
@@ -175,6 +309,11 @@ pub proof fn the_figures_add_up(case: Case, part: Part, rate: Rate, grounds: [Gr
     needed = grounds_in(route, in_part)
     spare = before + needed.sum(gained) - part.threshold(rate)
     spare >= 0 and every ground in needed { gained(ground) > spare }
+  }
+
+  prove every i in 0..grounds.size {
+    Activity.all.filter(activity => appeal.is_argued(case, activity))[i] == grounds[i].activity
+      and appeal.is_argued(case, grounds[i].activity)
   }
 
   gains_add_up(case, part, grounds, scoring.chosen(case, part))
