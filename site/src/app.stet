@@ -7,6 +7,7 @@ import widgets/toasts
 import widgets/tooltips
 import ./case_files { CaseMenu, ExampleNotice }
 import ./desk
+import ./rules/evidence as evidence_rules
 import ./screens/decision { DecisionScreen }
 import ./screens/account { AccountScreen }
 import ./screens/evidence { EvidenceScreen }
@@ -21,6 +22,8 @@ const config = site.Config { base: "./" }
 
 // A case is never erased without a yes.
 claim before desk.erase(_) { dialog.confirm returned true }
+claim before evidence_rules.Evidence.remove_statement(_, _) { dialog.confirm returned true }
+claim before evidence_rules.Evidence.remove_document(_, _) { dialog.confirm returned true }
 
 view Page() {
   live step = Step.from_name(router.query("step") else "") else :decision

@@ -59,6 +59,9 @@ pub table is_from_claimant(source: Source) -> Bool {
 
 // Adds a document, or replaces the one that has its id.
 pub fn Evidence.put_document(edit self, take document: Document) {
+  claim @documents.has(old document) and @statements == old @statements
+  claim every other in old @documents { other.id == (old document).id or @documents.has(other) }
+
   match @documents.find_where(other => other.id == document.id) {
     some(position) => @documents[position] = document
     none => @documents.push(document)
@@ -68,6 +71,7 @@ pub fn Evidence.put_document(edit self, take document: Document) {
 // Removes a document, and the statements that were taken from it.
 pub fn Evidence.remove_document(edit self, id: Int) {
   claim @statements == (old @statements).filter(statement => statement.source != :document(id))
+  claim every other in old @documents { @documents.has(other) == (other.id != id) }
 
   position = @documents.find_where(document => document.id == id) else return
   @statements.retain(statement => statement.source != :document(id))
@@ -77,6 +81,8 @@ pub fn Evidence.remove_document(edit self, id: Int) {
 // Adds a statement, or replaces the one that has its id.
 pub fn Evidence.put_statement(edit self, take statement: Statement) {
   claim succeeds == has_source(old @documents, old statement.source)
+  claim if succeeds { @statements.has(old statement) } else { identical(self, old self) }
+  claim every other in old @statements { other.id == (old statement).id or @statements.has(other) }
 
   if not has_source(@documents, statement.source) { fail NoSuchDocument {} }
   match @statements.find_where(other => other.id == statement.id) {

@@ -24,6 +24,7 @@ const no_evidence = "No supporting evidence. This ground rests on my own account
 
 pub fn letter(case: Case) -> List<Block> {
   claim lines(result) == letter_spec.whole(case, appeal.grounds(case))
+  claim never panics
 
   grounds = appeal.grounds(case)
   if grounds.is_empty() { return [] }
