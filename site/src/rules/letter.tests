@@ -1,6 +1,7 @@
 import time
 import ./case { Entry }
-import ./evidence { Document, Statement }
+import ./account { Days }
+import ./evidence { Document, Source, Statement, When }
 import ./example { example_case }
 import ./scheme { Activity, Level }
 
@@ -111,4 +112,121 @@ test "nothing that the assessor or the adviser says changes the letter" (
   }
 
   expect letter(case) == letter(example_case())
+}
+
+data Answers {
+  awarded: u8,
+  bad_days: Days,
+  one_day: Level,
+  other_day: Level,
+  is_risky: Bool,
+  tick: u8,
+}
+
+data Said { activity: Activity, source: u8, level: Level, when: When, is_blank: Bool }
+
+// Every part is scored and the awards are low, since a plain generated Case seldom has a ground.
+fn busy_case(answers: [Answers; 10], statements: [Said]) -> Case {
+  var case = Case {}
+  for i, it in answers {
+    days = [it.one_day, it.other_day].sorted_by(level => Int(level))
+    case.entries[Activity.all[i]] = Entry {
+      awarded: Level.all[[0, 0, 1, 0, 0, 1, 0, 2][it.awarded % 8]],
+      account: Account {
+        bad_days: it.bad_days,
+        good_day: days[0],
+        bad_day: days[1],
+        is_risky: it.is_risky,
+      },
+      is_left_out: it.tick % 8 == 5,
+    }
+  }
+
+  case.evidence.put_document(Document { id: 20, title: "Diary" })
+  case.evidence.put_document(Document { id: 10, title: "" })
+  sources: List<Source> = [
+    :document(20), :claimant, :document(10), :document(20), :assessor, :adviser,
+  ]
+  for id, said in statements {
+    case.evidence.put_statement(Statement {
+      id,
+      activity: said.activity,
+      source: sources[said.source % 6],
+      words: if said.is_blank and id % 3 == 0 { " " } else { "Statement {id}" },
+      level: said.level,
+      when: said.when,
+    })
+  }
+
+  case
+}
+
+fn numbers_in(text: Str) -> List<Int> {
+  text.replace(",", "").split(' ').list().filter_map(word => word.to_int())
+}
+
+// Each ground's text, from its heading to the next.
+fn ground_texts(text: Str) -> List<Text> {
+  (body, _) = text.cut_text("\nEvidence relied on\n")
+  body.split_text("\nGround ").list()[1..].map(ground => "{ground}")
+}
+
+test "a reader who adds up the letter's own figures gets the totals and rates that it names" (
+  answers: [Answers; 10],
+) {
+  text = as_text(letter(busy_case(answers, [])))
+  gains = ground_texts(text).map(ground => {
+    (found, some(should)) = ground.lines()[3].cut_text("It should") else panic("no finding")
+    (numbers_in(should).last() else 0) - (numbers_in(found).last() else 0)
+  })
+
+  for (title, thresholds) in [("Daily living: ", [10, 16]), ("Getting around: ", [8, 14])] {
+    request = text.lines().first_where(line => line.starts_with(title)) else continue
+    sentences =
+      request.split_text(". ").list().map(sentence => numbers_in(sentence.replace(".", "")))
+    (before, after) = (sentences[0][0], sentences[1].last() else 0)
+    expect before + sentences[1][..sentences[1].size - 1].sum(number => gains[number - 1]) == after
+    expect sentences[2..].map(figures => figures[0])
+      == thresholds.filter(points => before < points <= after)
+    for figures in sentences[2..] {
+      needed = figures[1..].map(number => gains[number - 1])
+      spare = before + needed.sum() - figures[0]
+      expect spare >= 0 and needed.all(gain => gain > spare)
+    }
+  }
+}
+
+test "each ground quotes and is marked as the README's rules say" (
+  answers: [Answers; 10],
+  statements: [Said; 24],
+) {
+  case = busy_case(answers, statements)
+  grounds = ground_texts(as_text(letter(case)))
+  var number = 0
+  for activity, entry in case.entries {
+    account = entry.account
+    bad_days_count = (account.bad_days else 0) >= if account.is_risky { 2 } else { 4 }
+    claimed = (if bad_days_count { account.bad_day } else { account.good_day }) else :a
+    if entry.is_left_out or Int(claimed) <= Int(entry.awarded else :a) { continue }
+
+    quoted = case.evidence.statements.filter(it => {
+      it.activity == activity
+        and it.source is :claimant | :document(20)
+        and it.words != " "
+        and Int(it.level) >= Int(claimed)
+        and (it.when != :bad_days or bad_days_count)
+    })
+
+    ground = grounds[number]
+    number += 1
+    expect ground.starts_with("{number}: {activity.title}\n")
+    expect ground.contains("It should have found ({claimed.name})")
+    expect ground.lines().filter(line => line.starts_with("    “")).map(line => copy line)
+      == quoted.map(it => "    “{it.words}”")
+    expect ground.contains("[No supporting evidence.") == quoted.all(it => it.source == :claimant)
+    expect ground.contains("bad day")
+      == (account.bad_days != 0 and (account.bad_days != 7 or account.is_risky))
+  }
+
+  expect number == grounds.size
 }
