@@ -1,5 +1,10 @@
-import test_tabs { css }
+import json
+import test_tabs { BrowserTab, css, open_tab }
 import ../helpers { blank_case, example_at }
+import ../rules/account { Account }
+import ../rules/case { Case, Entry }
+import ../rules/evidence { Document, Statement }
+import ../rules/scheme { Activity }
 
 with test_tabs
 
@@ -75,4 +80,76 @@ test "a blank case has no letter, and says what it needs" {
     "Getting around is left out until all its points are entered",
     "The account of 10 activities is unfinished",
   ]
+}
+
+// Every activity goes from (a) to (c), and a diary backs only the first and the ninth.
+fn longest_appeal() -> (BrowserTab, Case) {
+  var case = Case {}
+  for activity in Activity.all {
+    case.entries[activity] = Entry { awarded: :a, account: Account { bad_days: 7, bad_day: :c } }
+  }
+
+  case.evidence.put_document(Document { id: 1, title: "Diary" })
+  for id, activity in [Activity.cooking, :stairs] {
+    case.evidence.put_statement(Statement {
+      id,
+      activity,
+      source: :document(1),
+      words: "Entry {id}",
+      level: :c,
+      when: :most_days,
+    })
+  }
+
+  tab = open_tab("/?step=appeal")
+  tab.store(:local, "appeal", "\{\"case\":{json.encode(case)}}")
+  (tab, case)
+}
+
+test "all ten grounds keep their quotes and marks, on the screen and on paper" {
+  (tab, _) = longest_appeal()
+  tab.set_printing(each(false, true))
+  expect tab.texts(css(".letter :is(h3, blockquote > *, .marked)")) == [
+    "What I ask for",
+    "Ground 1: Cooking", "“Entry 0”", "E1, Diary",
+    "Ground 2: Eating and drinking", mark,
+    "Ground 3: Washing", mark,
+    "Ground 4: Dressing", mark,
+    "Ground 5: Taking medicines", mark,
+    "Ground 6: Talking with others", mark,
+    "Ground 7: Managing money", mark,
+    "Ground 8: Walking", mark,
+    "Ground 9: Using stairs", "“Entry 1”", "E1, Diary",
+    "Ground 10: Making journeys", mark,
+    "Evidence relied on",
+  ]
+}
+
+test "the longest appeal asks for the totals and grounds worked out by hand" {
+  (tab, _) = longest_appeal()
+  expect tab.texts(css(".letter > p:not([class])"))[1..3] == [
+    "Daily living: the decision gave me 0 points, which means no award. On grounds 1, 2, 3, 4, 5, 6 and 7, with the other findings unchanged, I should have 21 points, which means the higher rate. The 10 points for the lower rate are reached by grounds 1, 2 and 3 together. The 16 points for the higher rate are reached by grounds 1, 2, 3, 4 and 6 together.",
+    "Getting around: the decision gave me 0 points, which means no award. On grounds 8, 9 and 10, with the other findings unchanged, I should have 13 points, which means the lower rate. The 8 points for the lower rate are reached by grounds 8 and 9 together.",
+  ]
+  expect tab.is_visible("No evidence supports grounds 2, 3, 4, 5, 6, 7, 8 and 10")
+}
+
+test "the screen, the copy and the download have all of the letter that's proved" {
+  (tab, case) = longest_appeal()
+  blocks = letter.letter(case)
+  tab.click("Copy")
+  tab.click("Download")
+  expect tab.copied() == letter.as_text(blocks)
+    and tab.downloads()[0].text() == letter.as_text(blocks)
+  expect tab.texts(css(".letter :is(h2, h3, p:not(.signature, .detail), .detail > *, cite)"))
+    == blocks.flat_map(shown)
+}
+
+fn shown(block: Block) -> List<Text> {
+  match block {
+    :title(text) | :heading(text) | :paragraph(text) | :warning(text) => [text]
+    :detail(name, value) => [name, value]
+    :quote(words, citation) => ["“{words}”", citation]
+    :signature => []
+  }
 }

@@ -104,3 +104,26 @@ test "a route's bar has its own disputes, and the threshold of its own rate" {
   expect ((mark.x - bar.x) / bar.width * 18.0).round() == 16.0
   expect tab.texts(css("{first} .block:not(.awarded)")) == ["+3", "+2", "+2", "+4"]
 }
+
+test "a route is at risk only from its own part's points, and only if it can't spare them" {
+  tab = example_at("Decision")
+  tab.click("Making journeys, 2 points")
+  tab.click("Routes")
+  notes = css("[data-part=mobility] [data-rate=lower] li > div:first-child > *")
+  expect tab.texts(notes) == [
+    "Walking",
+    "9 points · fully backed · falls short without the 2 points at risk",
+    "Using stairs",
+    "9 points · 1 without evidence · falls short without the 2 points at risk",
+  ]
+
+  tab.visit("/?step=account&activity=walking")
+  tab.click("Bad days: Can walk 20 metres at most")
+  tab.click("Routes")
+  expect tab.texts(notes) == [
+    "Walking",
+    "12 points · 1 without evidence",
+    "Using stairs",
+    "9 points · 1 without evidence · falls short without the 2 points at risk",
+  ]
+}
