@@ -250,9 +250,6 @@ proof fn count_marks(case: Case, grounds: [Ground]) {
 
   if grounds.last() is some(last) {
     count_marks(case, grounds[..grounds.size - 1])
-    prove arguments(case, grounds)
-      == arguments(case, grounds[..grounds.size - 1])
-        + argument(last, support.is_supported(case, last.activity))
     prove last.quotes.map(quoted).count(line => line == mark()) == 0
   }
 }
@@ -317,7 +314,11 @@ pub proof fn the_figures_add_up(case: Case, part: Part, rate: Rate, grounds: [Gr
   }
 
   gains_add_up(case, part, grounds, scoring.chosen(case, part))
-  prove grounds_in(scoring.chosen(case, part), in_part) == in_part
+  prove grounds_in(scoring.chosen(case, part), in_part) == in_part by {
+    prove every ground in in_part { scoring.chosen(case, part).has(ground.activity) }
+    filter_all(in_part, ground => scoring.chosen(case, part).has(ground.activity))
+  }
+
   if routes.route_in_appeal(case, part, rate) is some(route) {
     gains_add_up(case, part, grounds, route)
     prove every ground in grounds { gained(ground) == scoring.gain(case, ground.activity) }
