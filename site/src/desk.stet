@@ -20,10 +20,16 @@ pub live is_unreadable = @store.is_unreadable
 
 pub fn new_id() -> Int { Random.below(1 << 50) }
 
-// A case that's already open, perhaps from another tab, is never replaced.
 pub fn open(case: Case) {
   fresh = Saved { case, opening: new_id() }
-  @store.change(saved => if saved.case is none { saved = fresh })
+  @store.change(saved => saved.open(fresh))
+}
+
+// A case that's already open, perhaps from another tab, is never replaced.
+fn Saved.open(edit self, fresh: Saved) {
+  claim identical(self, if (old self).case is none { fresh } else { old self })
+
+  if @case is none { self = fresh }
 }
 
 // The slot keeps spare copies of text that it couldn't read, and those are just as private.

@@ -8,3 +8,12 @@ test "each missing detail is pointed out" {
   expect reminders(Case { ..case, reference: "" }).has(:missing_details)
   expect reminders(Case { ..case, decided_on: none }).has(:missing_details)
 }
+
+test "disputes that are left out are counted in both parts" {
+  var case = example_case()
+  for activity in [Activity.cooking, :talking, :walking] {
+    case.change_entry(activity, entry => entry.is_left_out = true)
+  }
+
+  expect reminders(case).has(:left_out(2))
+}

@@ -63,3 +63,44 @@ test "using stairs unaided is questioned from a walk of 20 metres, and not from 
   case.change_entry(:walking, entry => entry.account.bad_day = :d)
   expect all_flags(case) == [Flag { activity: :walking, contradiction: :unlike(:stairs, :d) }]
 }
+
+test "a statement about bad days is compared with the good days, if there are no bad ones" {
+  case = cooking(Account { bad_days: 0, good_day: :b, bad_day: :d })
+  expect check_statement(case, says(:b, :bad_days)) is none
+  expect check_statement(case, says(:d, :bad_days)) is some(:harsher(_, :b))
+}
+
+test "what the assessor recorded of good days is set against the decision too" {
+  case = cooking(Account { bad_days: 5, good_day: :b, bad_day: :d })
+  expect check_statement(case, says(:c, :good_days, source: :assessor))
+    is some(:assessor_saw_more(_, :b))
+}
+
+test "only three pairs of activities are hard to square" {
+  var pairs = List<(Activity, Activity)>()
+  for hard in Activity.all {
+    for easy in Activity.all {
+      var case = Case {}
+      case.change_entry(hard, entry => entry.account = Account { bad_days: 7, bad_day: :e })
+      case.change_entry(easy, entry => entry.account = Account { bad_days: 0, good_day: :a })
+      if not all_flags(case).is_empty() { pairs.push((hard, easy)) }
+    }
+  }
+
+  expect pairs == [(:eating, :cooking), (:dressing, :washing), (:walking, :stairs)]
+}
+
+test "two activities are compared by what most of the week is like" {
+  (dressing, washing) = (each(3, 4), each(3, 4))
+  var case = Case {}
+  for (activity, bad_days) in [(Activity.dressing, dressing), (Activity.washing, washing)] {
+    case.change_entry(activity, entry => entry.account = Account {
+      bad_days,
+      good_day: :a,
+      bad_day: :d,
+      is_risky: true,
+    })
+  }
+
+  expect all_flags(case).size == if dressing == 4 and washing == 3 { 1 } else { 0 }
+}

@@ -92,6 +92,8 @@ pub fn Evidence.put_statement(edit self, take statement: Statement) {
 }
 
 pub fn Evidence.remove_statement(edit self, id: Int) {
+  claim every other in old @statements { @statements.has(other) == (other.id != id) }
+
   @statements.retain(statement => statement.id != id)
 }
 

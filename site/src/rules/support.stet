@@ -68,5 +68,9 @@ pub fn is_supported(case: Case, activity: Activity) -> Bool {
 }
 
 pub fn count_unsupported(case: Case, disputes: ActivitySet) -> Int {
+  // The page calls a route fully backed when this is 0.
+  claim (result == 0)
+    == every activity: Activity { not disputes.has(activity) or is_supported(case, activity) }
+
   Activity.all.count(activity => disputes.has(activity) and not is_supported(case, activity))
 }

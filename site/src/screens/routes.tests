@@ -127,3 +127,12 @@ test "a route is at risk only from its own part's points, and only if it can't s
     "9 points · 1 without evidence · falls short without the 2 points at risk",
   ]
 }
+
+test "choosing a route for getting around leaves daily living alone" {
+  tab = example_at("Decision")
+  tab.click("Making journeys, 2 points")
+  tab.click("Routes")
+  tab.click("Argue only Walking, for the lower rate")
+  expect tab.texts(css("[data-part=mobility] label:has(:checked)")) == ["Walking +3"]
+  expect tab.count(css("{living} :checked")) == 5
+}
