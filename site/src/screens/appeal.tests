@@ -153,3 +153,19 @@ fn shown(block: Block) -> List<Text> {
     :signature => []
   }
 }
+
+test "a quote that can't be seen doesn't take a ground's mark away" {
+  (tab, case) = longest_appeal()
+  saved = json.encode(case).replace("Entry 0", "\u{ad}")
+  tab.store(:local, "appeal", "\{\"case\":{saved}}")
+  expect tab.texts(css(".letter :is(h3, blockquote > *, .marked)"))[1..3]
+    == ["Ground 1: Cooking", mark]
+}
+
+test "a name that can't be seen is shown as not given, and pointed out" {
+  tab = example_at("Decision")
+  tab.type("Claimant’s name", "\u{200b}")
+  tab.click("Appeal")
+  expect tab.texts(css(".letter .detail span"))[0] == "[not given]"
+  expect tab.is_visible("The name, reference or date is missing")
+}

@@ -66,16 +66,17 @@ test "a statement isn't saved against a document that another tab has removed" {
   expect tab.value("Exact words") == "I cooked again."
 }
 
-test "a title or a statement that's only a zero-width space isn't saved" {
+test "a title or a statement that can't be seen isn't saved" {
+  unseen = each("\u{200b}", "\u{ad}", "\u{200e}")
   tab = example_at("Evidence")
   tab.click("Add a document")
-  tab.type("Title", "\u{200b}")
+  tab.type("Title", unseen)
   tab.click("Save document")
   expect tab.is_visible("Give the document a title.")
   tab.click("Cancel")
 
   tab.click(css("[aria-label^='Correct “Grip']"))
-  tab.type("Exact words", "\u{200b}")
+  tab.type("Exact words", unseen)
   tab.click("Save statement")
   expect tab.is_visible("Enter the words that were said.")
 }
