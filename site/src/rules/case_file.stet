@@ -1,5 +1,6 @@
 // Reads and writes the copy of a case that's kept as a file.
 import json { Json }
+import ./blanks { shows_nothing }
 import ./case { Case }
 
 // Every field of a Case has a default, so without this wrapper any JSON object would open as one.
@@ -8,8 +9,8 @@ CaseFile is Json { is_saved = true }
 
 pub fn read_case(text: Str) -> Case? {
   claim if result is some(case) {
-    (every document in case.evidence.documents { not document.title.is_blank() })
-      and every statement in case.evidence.statements { not statement.words.is_blank() }
+    (every document in case.evidence.documents { not shows_nothing(document.title) })
+      and every statement in case.evidence.statements { not shows_nothing(statement.words) }
   }
 
   case = (try json.try_decode<CaseFile>(text)).appeal_case

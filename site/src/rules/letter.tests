@@ -1,6 +1,7 @@
 import time
 import ./case { Entry }
 import ./account { Days }
+import ./checklist
 import ./evidence { Document, Source, Statement, When }
 import ./example { example_case }
 import ./scheme { Activity, Level }
@@ -112,6 +113,33 @@ test "nothing that the assessor or the adviser says changes the letter" (
   }
 
   expect letter(case) == letter(example_case())
+}
+
+type Field = claimant | reference | title | author | words | page
+
+// The example, with one field written over, in its first document or in a statement from that.
+fn example_with(field: Field, text: Str) -> Case {
+  var case = example_case(decided_on: time.Date.of(2026, 12, 1))
+  (document, statement) = (copy case.evidence.documents[0], copy case.evidence.statements[1])
+  match field {
+    :claimant => case.claimant = text
+    :reference => case.reference = text
+    :title => case.evidence.put_document(Document { ..document, title: text })
+    :author => case.evidence.put_document(Document { ..document, author: text })
+    :words => case.evidence.put_statement(Statement { ..statement, words: text })
+    :page => case.evidence.put_statement(Statement { ..statement, page: text })
+  }
+
+  case
+}
+
+test "in every field, text that can't be seen counts the same as none" {
+  field = each(Field.all)
+  unseen = example_with(field, each(" ", "\u{200b}", "\u{ad}", "\u{200f} \u{3164}\u{7}"))
+  empty = example_with(field, "")
+  expect letter(unseen) == letter(empty)
+  expect checklist.reminders(unseen) == checklist.reminders(empty)
+  expect letter(example_with(field, "7")) != letter(empty)
 }
 
 data Answers {

@@ -3,6 +3,7 @@
 import unicode
 import ./activity_set { ActivitySet, no_activities }
 import ./appeal { Ground, Quote }
+import ./blanks { shows_nothing }
 import ./case { Case }
 import ./descriptions { describe, in_first_person }
 import ./evidence { Exhibit }
@@ -62,7 +63,7 @@ pub spec fn opening(case: Case) -> [Line] {
 }
 
 spec fn given(text: Str) -> [u8] {
-  if unicode.trim(text) == "" { "[not given]" } else { unicode.trim(text) }
+  if shows_nothing(text) { "[not given]" } else { unicode.trim(text) }
 }
 
 // Both totals are a tribunal's fresh scoring: of the decision as it stands, and with these grounds.
@@ -196,7 +197,8 @@ pub spec fn quoted(quote: Quote) -> Line {
   (words, page) = (quote.statement.words, quote.statement.page)
   match quote.exhibit {
     none => :quote(words, "My own words")
-    some(exhibit) if page == "" => :quote(words, "E{exhibit.number}, {exhibit.document.title}")
+    some(exhibit) if shows_nothing(page) =>
+      :quote(words, "E{exhibit.number}, {exhibit.document.title}")
     some(exhibit) => :quote(words, "E{exhibit.number}, {exhibit.document.title}, page {page}")
   }
 }
@@ -220,7 +222,7 @@ pub spec fn full_title(exhibit: Exhibit) -> [u8] {
 
   document = exhibit.document
   date = if document.date is some(day) { long_date(day) } else { "" }
-  [document.title, document.author, date].filter(piece => piece != "").join(", ")
+  [document.title, document.author, date].filter(piece => not shows_nothing(piece)).join(", ")
 }
 
 // How a block reads in the copy and the download.
@@ -280,7 +282,7 @@ spec fn is_fair_quote(case: Case, line: Line) -> Bool {
   :quote(words, _) = line else return true
   any statement in case.evidence.statements {
     statement.words == words
-      and not statement.words.is_blank()
+      and not shows_nothing(statement.words)
       and statement.source is :claimant | :document(_)
   }
 }

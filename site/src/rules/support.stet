@@ -1,6 +1,7 @@
 // Decides which statements an appeal may quote, and whether a dispute has evidence behind it.
 import ./account { Account, most_days, risky_days }
 import ./activity_set { ActivitySet }
+import ./blanks { shows_nothing }
 import ./case { Case }
 import ./evidence { Statement, is_from_claimant }
 import ./scheme { Activity }
@@ -24,11 +25,11 @@ pub fn backs(statement: Statement, account: Account) -> Bool {
 pub fn is_quotable(case: Case, statement: Statement) -> Bool {
   claim result
     == (backs(statement, case.entry(statement.activity).account)
-      and not statement.words.is_blank()
+      and not shows_nothing(statement.words)
       and match statement.source {
         :claimant => true
         :document(id) => every document in case.evidence.documents {
-          document.id != id or not document.title.is_blank()
+          document.id != id or not shows_nothing(document.title)
         }
         :assessor | :adviser => false
       })
@@ -45,10 +46,10 @@ pub fn is_supported(case: Case, activity: Activity) -> Bool {
     case.entry(activity).account.counted() is some(claimed)
       and any statement in case.evidence.statements {
         statement.activity == activity
-          and not statement.words.is_blank()
+          and not shows_nothing(statement.words)
           and Int(statement.level) >= Int(claimed)
           and any document in case.evidence.documents {
-            statement.source == :document(document.id) and not document.title.is_blank()
+            statement.source == :document(document.id) and not shows_nothing(document.title)
           }
       }
   }
