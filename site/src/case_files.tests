@@ -112,6 +112,8 @@ const blanks: List<(Text, Text)> = [
   ("Note", ""),
   (" ", "Stops."),
   ("Note", "\n\u{a0}\u{200b}"),
+  ("\u{200e}", "Stops."),
+  ("Note", "\u{ad}"),
 ]
 
 test "a file opens if its document has a title and its statement has words" {

@@ -2,6 +2,7 @@
 import unicode
 import widgets/dialog
 import ../desk
+import ../rules/blanks { shows_nothing }
 import ../rules/descriptions { describe }
 import ../rules/evidence { Evidence, Source, Statement, When, is_from_claimant }
 import ../rules/scheme { Activity, Level }
@@ -27,7 +28,7 @@ type Missing { message: Text }
 fn Draft.finish(self) -> Statement {
   source = @source else fail Missing { message: "Choose who said it." }
   words = unicode.trim(@words)
-  if words.is_blank() { fail Missing { message: "Enter the words that were said." } }
+  if shows_nothing(words) { fail Missing { message: "Enter the words that were said." } }
   Statement {
     id: @id,
     source,

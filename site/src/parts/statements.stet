@@ -2,6 +2,7 @@
 import icons { Icon }
 import widgets/dialog
 import ../desk
+import ../rules/blanks { shows_nothing }
 import ../rules/case { Case }
 import ../rules/contradictions { check_statement }
 import ../rules/evidence { Source, Statement, is_from_claimant }
@@ -64,7 +65,7 @@ view StatementRow(statement: Statement, heading: Str, on.correct) {
     <blockquote>"“{statement.words}”"</blockquote>
     <figcaption>
       <strong>
-        {heading} if not statement.page.is_empty() { ", page {statement.page}" }
+        {heading} if not shows_nothing(statement.page) { ", page {statement.page}" }
       </strong>
       <span>"Fits ({statement.level.name}) on {statement.when.phrase}"</span>
       for tag in tags(desk.case, statement) { <span class="badge {tag.tone}">{tag.label}</span> }

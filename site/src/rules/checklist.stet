@@ -1,6 +1,6 @@
 // What the adviser should look at before sending the letter. None of it goes in the letter.
-import unicode
 import ./appeal
+import ./blanks { shows_nothing }
 import ./case { Case }
 import ./contradictions
 import ./scheme { Activity, Part }
@@ -39,6 +39,6 @@ pub fn reminders(case: Case) -> List<Reminder> {
 }
 
 fn has_details(case: Case) -> Bool {
-  [case.claimant, case.reference].all(text => not unicode.trim(text).is_empty())
+  [case.claimant, case.reference].all(text => not shows_nothing(text))
     and case.decided_on is not none
 }

@@ -1,6 +1,7 @@
 // The documents and statements in a case.
 import json { Json }
 import time
+import ./blanks { shows_nothing }
 import ./scheme { Activity, Level }
 
 // Something that the claimant brought, such as a doctor's letter or a carer's diary.
@@ -107,14 +108,14 @@ pub fn Evidence.from_source(self, source: Source) -> List<Statement> {
 
 // The forms never save a blank title or blank words, but a case from a file may have held them.
 pub fn Evidence.has_blanks(self) -> Bool {
-  @documents.any(document => document.title.is_blank())
-    or @statements.any(statement => statement.words.is_blank())
+  @documents.any(document => shows_nothing(document.title))
+    or @statements.any(statement => shows_nothing(statement.words))
 }
 
 // Whether a statement has words to quote, and any document that it's from has a title to cite.
 pub fn Evidence.is_citable(self, statement: Statement) -> Bool {
-  not statement.words.is_blank() and not @documents.any(document => {
-    statement.source == :document(document.id) and document.title.is_blank()
+  not shows_nothing(statement.words) and not @documents.any(document => {
+    statement.source == :document(document.id) and shows_nothing(document.title)
   })
 }
 

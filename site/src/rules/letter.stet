@@ -2,6 +2,7 @@
 import unicode
 import ./account { Account, days_in_week }
 import ./appeal { Ground, Quote }
+import ./blanks { shows_nothing }
 import ./case { Case }
 import ./descriptions { in_first_person }
 import ./evidence { Exhibit }
@@ -85,8 +86,7 @@ fn opening(case: Case) -> List<Block> {
 }
 
 fn or_gap(text: Str) -> Text {
-  trimmed = unicode.trim(text)
-  if trimmed.is_empty() { "[not given]" } else { trimmed }
+  if shows_nothing(text) { "[not given]" } else { unicode.trim(text) }
 }
 
 fn request(case: Case, part: Part, grounds: [Ground]) -> List<Block> {
@@ -208,7 +208,7 @@ fn reason(account: Account) -> Str {
 fn citation(quote: Quote) -> Text {
   exhibit = quote.exhibit else return "My own words"
   (document, page) = ("{exhibit.label()}, {exhibit.document.title}", quote.statement.page)
-  if page.is_empty() { document } else { "{document}, page {page}" }
+  if shows_nothing(page) { document } else { "{document}, page {page}" }
 }
 
 // Only the documents that a ground cites are listed.
@@ -236,5 +236,5 @@ fn full_title(exhibit: Exhibit) -> Text {
 
   document = exhibit.document
   pieces = [document.title, document.author, document.date.map(phrases.long_date) else ""]
-  pieces.filter(piece => not piece.is_empty()).join(", ")
+  pieces.filter(piece => not shows_nothing(piece)).join(", ")
 }

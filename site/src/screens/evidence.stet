@@ -4,6 +4,7 @@ import unicode
 import widgets/dialog
 import ../desk
 import ../parts/statements { Statements }
+import ../rules/blanks { shows_nothing }
 import ../rules/evidence { Document, Exhibit, Source }
 import ../rules/phrases
 import ../rules/scheme { Activity }
@@ -96,7 +97,7 @@ view ExhibitCard(exhibit: Exhibit, on.correct) {
         <p>
           {
             [document.author, document.date.map(phrases.long_date) else ""]
-              .filter(it => not it.is_empty())
+              .filter(it => not shows_nothing(it))
               .join(" · ")
           }
         </p>
@@ -146,7 +147,7 @@ view DocumentForm(start: Document, on.close) {
       author: unicode.trim(@draft.author),
     }
 
-    @is_untitled = document.title.is_blank()
+    @is_untitled = shows_nothing(document.title)
     if @is_untitled { return }
     desk.change(case => case.evidence.put_document(document))
     on.close()
