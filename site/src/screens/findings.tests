@@ -62,3 +62,30 @@ test "a dispute isn't called useless while its part's points are half entered" {
   tab.click("Findings")
   expect tab.texts(css(".effect"))[7..] == ["Disputed", "Unfinished", "Unfinished"]
 }
+
+test "a dispute isn't called useless while its part's account is half taken" {
+  tab = example_at("Account")
+  tab.visit("/?step=account&activity=stairs")
+  tab.click("Clear answers")
+  tab.click("Findings")
+  expect tab.texts(css(".effect"))[7..] == ["Disputed", "Unfinished", "Agreed"]
+}
+
+test "statements that couldn't be checked aren't said to agree" {
+  tab = blank_case()
+  tab.click("Account")
+  for description in ["(a) Can cook a simple meal unaided", "(e) Cannot cook at all"] {
+    tab.click("Add a statement")
+    tab.type("Who said it", "The claimant")
+    tab.type("Exact words", description)
+    tab.type("Which days", "On most days")
+    tab.type("Description that it fits", description)
+    tab.click("Save statement")
+  }
+
+  tab.click("Findings")
+  expect tab.texts(css("main > :is(h2, p)")) == [
+    "No contradictions",
+    "2 statements can’t be checked until more of the account or the decision is entered.",
+  ]
+}

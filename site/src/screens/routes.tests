@@ -136,3 +136,17 @@ test "choosing a route for getting around leaves daily living alone" {
   expect tab.texts(css("[data-part=mobility] label:has(:checked)")) == ["Walking +3"]
   expect tab.count(css("{living} :checked")) == 5
 }
+
+test "a rate isn't ruled out while some of the account is still to be taken" {
+  tab = blank_case()
+  tab.click("The rest scored 0 in Getting around")
+  tab.visit("/?step=account&activity=walking")
+  tab.click("7 bad days")
+  tab.click("Bad days: Can walk 50 metres at most")
+  tab.click("Routes")
+  expect tab.texts(css("[data-part=mobility] [data-rate=lower] hgroup > *"))
+    == ["No route yet to the lower rate", "It takes 8 points, and the account reaches 6 so far."]
+  expect tab.texts(css("[data-part=mobility] .alert")) == [
+    "No description counts yet for “Using stairs” and “Making journeys”, so there may be more routes, or more points at risk.",
+  ]
+}
