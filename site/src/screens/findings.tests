@@ -1,5 +1,9 @@
-import test_tabs { css }
+import json
+import test_tabs { BrowserTab, css, open_tab }
 import ../helpers { blank_case, example_at }
+import ../rules/account { Account }
+import ../rules/case { Entry }
+import ../rules/evidence { Statement }
 
 with test_tabs
 
@@ -88,4 +92,62 @@ test "statements that couldn't be checked aren't said to agree" {
     "No contradictions",
     "2 statements can’t be checked until more of the account or the decision is entered.",
   ]
+}
+
+type Progress = finished | not_asked | half_asked | back_to_front
+
+fn account_so_far(level: Level, progress: Progress) -> Account {
+  match progress {
+    :finished => Account { bad_days: 5, good_day: :a, bad_day: level }
+    :not_asked => Account {}
+    :half_asked => Account { bad_days: 5, bad_day: level }
+    :back_to_front => Account { bad_days: 5, good_day: :e, bad_day: :a }
+  }
+}
+
+// Everything that Findings and Routes say can't be done.
+fn ruled_out(tab: BrowserTab) -> List<Text> {
+  tab.click("Routes")
+  rates = tab.texts(css("[data-part=mobility] .routes hgroup"))
+  tab.click("Findings")
+  (rates + tab.texts(css("tbody tr"))).filter(text => {
+    ["Can’t raise", "No route to", "at most."].any(words => text.contains(words))
+  })
+}
+
+test "whatever the page rules out stays ruled out once the account is finished" (
+  answers: [(Level, Progress); 3],
+  said: Level?,
+) {
+  var so_far = Case {}, finished = Case {}
+  for i, activity in [Activity.walking, :stairs, :journeys] {
+    (level, progress) = answers[i]
+    so_far.entries[activity] = Entry { awarded: :a, account: account_so_far(level, progress) }
+    finished.entries[activity] = Entry { awarded: :a, account: account_so_far(level, :finished) }
+  }
+
+  if said is some(level) {
+    so_far.evidence.put_statement(Statement {
+      id: 1,
+      activity: :stairs,
+      source: :claimant,
+      words: "Words",
+      level,
+      when: :most_days,
+    })
+
+    finished.evidence = so_far.evidence
+  }
+
+  tab = open_tab("/")
+  tab.store(:local, "appeal", "\{\"case\":{json.encode(so_far)}}")
+  early = ruled_out(tab)
+  said_to_agree = tab.is_visible("Nothing that’s been entered so far conflicts with anything else.")
+
+  tab.store(:local, "appeal", "\{\"case\":{json.encode(finished)}}")
+  in_the_end = ruled_out(tab)
+  expect early.filter(verdict => not in_the_end.has(verdict)) == []
+  if said_to_agree {
+    expect tab.count(css(".flags li"), showing: "A statement describes") == 0
+  }
 }
