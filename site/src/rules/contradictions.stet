@@ -34,19 +34,30 @@ pub fn flags_for(case: Case, activity: Activity) -> List<Flag> {
   found.map(contradiction => Flag { activity, contradiction })
 }
 
-// The assessor is expected to disagree with the claimant, so is checked against the decision.
 pub fn check_statement(case: Case, statement: Statement) -> Contradiction? {
-  entry = case.entry(statement.activity)
+  answer = try checked_against(case, statement)
   if statement.source == :assessor {
-    awarded = try entry.awarded
-    is_more = statement.when != :bad_days and statement.level.is_above(awarded)
-    return if is_more { :assessor_saw_more(statement, awarded) } else { none }
+    is_more = statement.when != :bad_days and statement.level.is_above(answer)
+    return if is_more { :assessor_saw_more(statement, answer) } else { none }
   }
 
-  told = try told_for(entry.account, statement.when)
-  if told.is_above(statement.level) { return :milder(statement, told) }
-  if statement.level.is_above(told) { return :harsher(statement, told) }
+  if answer.is_above(statement.level) { return :milder(statement, answer) }
+  if statement.level.is_above(answer) { return :harsher(statement, answer) }
   none
+}
+
+pub fn count_unchecked(case: Case) -> Int {
+  case.evidence.statements.count(statement => checked_against(case, statement) is none)
+}
+
+// The assessor is expected to disagree with the claimant, so is checked against the decision.
+fn checked_against(case: Case, statement: Statement) -> Level? {
+  entry = case.entry(statement.activity)
+  if statement.source == :assessor {
+    entry.awarded
+  } else {
+    told_for(entry.account, statement.when)
+  }
 }
 
 // If the week has only one kind of day, every statement is compared with that.

@@ -24,6 +24,10 @@ pub fn and_list(items: [Text]) -> Text {
   if items.size == 1 { last } else { "{items[..items.size - 1].join(", ")} and {last}" }
 }
 
+pub fn activity_titles(activities: [Activity]) -> Text {
+  and_list(activities.map(activity => "“{activity.title}”"))
+}
+
 pub fn ground_numbers(numbers: [Int]) -> Text {
   listed = and_list(numbers.map(number => "{number}"))
   if numbers.size == 1 { "ground {listed}" } else { "grounds {listed}" }

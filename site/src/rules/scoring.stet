@@ -47,6 +47,11 @@ pub fn is_scored(case: Case, part: Part) -> Bool {
   Activity.all.all(activity => activity.part != part or case.entry(activity).awarded is not none)
 }
 
+// The activities in which no description counts yet. Until there are none, no rate is ruled out.
+pub fn unsettled(case: Case, part: Part) -> List<Activity> {
+  part.activities().filter(activity => case.entry(activity).account.counted() is none)
+}
+
 pub fn disputed(case: Case, part: Part) -> ActivitySet {
   claim every activity: Activity {
     result.has(activity) == (activity.part == part and gain(case, activity) > 0)

@@ -82,7 +82,7 @@ view Gaps() {
 
   if @gaps.is_empty() { return }
   <p class="alert warning gaps">
-    "No document yet backs the account of {phrases.and_list(@gaps.map(activity => "“{activity.title}”"))}."
+    "No document yet backs the account of {phrases.activity_titles(@gaps)}."
   </p>
 }
 

@@ -37,15 +37,17 @@ fn effect(case: Case, activity: Activity) -> Str {
   if scoring.at_risk(case, activity) > 0 { return "At risk" }
   if scoring.gain(case, activity) == 0 { return "Agreed" }
   if not scoring.is_scored(case, activity.part) { return "Disputed" }
-  if routes.could_raise_award(case, activity) {
-    "Could raise the award"
-  } else {
+  if routes.could_raise_award(case, activity) { return "Could raise the award" }
+  if scoring.unsettled(case, activity.part).is_empty() {
     "Can’t raise the award"
+  } else {
+    "Disputed"
   }
 }
 
 pub view FindingsScreen() {
   live flags = contradictions.all_flags(desk.case)
+  live unchecked = contradictions.count_unchecked(desk.case)
 
   <Comparison/>
   <h2 class="later">
@@ -55,11 +57,14 @@ pub view FindingsScreen() {
       {@flags.size.with_noun("contradiction", "contradictions")}
     }
   </h2>
-  if @flags.is_empty() {
+  if @unchecked > 0 {
+    <p class="muted">
+      "{@unchecked.with_noun("statement", "statements")} can’t be checked until more of the account or the decision is entered."
+    </p>
+  } else if @flags.is_empty() {
     <p class="muted">"Nothing that’s been entered so far conflicts with anything else."</p>
-  } else {
-    <Flags flags={@flags}/>
   }
+  if not @flags.is_empty() { <Flags flags={@flags}/> }
 }
 
 view Comparison() {

@@ -1,5 +1,6 @@
 .part { display: grid; grid-template-columns: minmax(0, 1fr); gap: 1.25rem; padding: 1.5rem }
 .part > h2 { margin: 0; font-size: 1.6rem }
+.part > .alert { margin: 0 }
 
 .outcome { display: flex; flex-wrap: wrap; gap: 0.75rem 3.5rem; margin: 0 }
 .outcome > div { display: grid }

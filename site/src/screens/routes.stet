@@ -20,6 +20,7 @@ pub view RoutesScreen() {
       if scoring.is_scored(desk.case, part) {
         <Outcome part={part}/>
         <Disputes part={part}/>
+        <Unsettled part={part}/>
         for rate in Rate.all if routes.is_open(desk.case, part, rate) {
           <RoutesTo part={part} rate={rate}/>
         }
@@ -86,6 +87,15 @@ view Disputes(part: Part) {
   </div>
 }
 
+view Unsettled(part: Part) {
+  live unsettled = scoring.unsettled(desk.case, part)
+
+  if @unsettled.is_empty() { return }
+  <p class="alert warning">
+    "No description counts yet for {phrases.activity_titles(@unsettled)}, so there may be more routes, or more points at risk."
+  </p>
+}
+
 view RoutesTo(part: Part, rate: Rate) {
   var shows_all = false
   live found = routes.routes_to(desk.case, part, rate)
@@ -97,8 +107,13 @@ view RoutesTo(part: Part, rate: Rate) {
     if @found.is_empty() {
       best = scoring.total_if_won(desk.case, part, scoring.disputed(desk.case, part))
       <hgroup>
-        <h3>"No route to {the_rate(rate)}"</h3>
-        <p>"It takes {points(part.threshold(rate))}, and the account reaches {best} at most."</p>
+        if scoring.unsettled(desk.case, part).is_empty() {
+          <h3>"No route to {the_rate(rate)}"</h3>
+          <p>"It takes {points(part.threshold(rate))}, and the account reaches {best} at most."</p>
+        } else {
+          <h3>"No route yet to {the_rate(rate)}"</h3>
+          <p>"It takes {points(part.threshold(rate))}, and the account reaches {best} so far."</p>
+        }
       </hgroup>
     } else {
       <hgroup>
