@@ -80,3 +80,22 @@ test "a title or a statement that can't be seen isn't saved" {
   tab.click("Save statement")
   expect tab.is_visible("Enter the words that were said.")
 }
+
+test "a statement that's being typed outlasts its document's card" {
+  tab = example_at("Evidence")
+  tab.click("Add a statement from Care diary")
+  tab.type("Exact words", "I cooked again.")
+
+  other = open_tab("/?step=evidence")
+  other.click("Remove Care diary")
+  other.click("Remove")
+  expect tab.is_visible("Save statement") and tab.value("Exact words") == "I cooked again."
+}
+
+test "Back doesn't throw away a statement that's being typed" {
+  tab = example_at("Evidence")
+  tab.click("Add a statement from Care diary")
+  tab.type("Exact words", "I cooked again.")
+  tab.back()
+  expect tab.is_visible("Save statement") and tab.value("Exact words") == "I cooked again."
+}
