@@ -56,6 +56,56 @@ test "every step fits a phone and a tablet" {
   }
 }
 
+// Each way into a dialog that takes text: its step, its button and one of its fields.
+const dialogs: List<(Text, Text, Text)> = [
+  ("Account", "Add a statement", "Exact words"),
+  ("Account", "Correct “Could prepare food using a perching stool.”", "Exact words"),
+  ("Evidence", "Add a statement from Care diary", "Exact words"),
+  ("Evidence", "Add a statement from Your own notes", "Exact words"),
+  ("Evidence", "Correct “Pain limits her walking to about 40 metres.”", "Exact words"),
+  ("Evidence", "Add a document", "Title"),
+  ("Evidence", "Correct Care diary", "Author, if known"),
+]
+
+type Interruption = back | reload | documents_removed_elsewhere
+
+test "what's typed in a dialog is kept, unless the adviser agrees to lose it" {
+  (step, button, field) = each(dialogs)
+  tab = example_at(step)
+  tab.click(button)
+  tab.type(field, "Not saved yet")
+  match each(Interruption.all) {
+    :back => tab.back()
+    :reload => {
+      tab.reload()
+      expect tab.browser_messages() == ["Leave site?"]
+      return
+    }
+    :documents_removed_elsewhere => {
+      other = open_tab("/?step=evidence")
+      for title in ["Care diary", "Rheumatology clinic letter"] {
+        other.click("Remove {title}")
+        other.click("Remove")
+      }
+    }
+  }
+
+  expect tab.is_visible(field) and tab.value(field) == "Not saved yet"
+}
+
+test "nobody is asked about leaving a dialog that has nothing to lose" {
+  (step, button, field) = each(dialogs)
+  tab = example_at(step)
+  tab.click(button)
+  if each(false, true) {
+    tab.type(field, "Not wanted")
+    tab.click("Cancel")
+  }
+
+  tab.back()
+  expect tab.browser_messages().is_empty() and tab.texts(css("h1")) == ["The decision"]
+}
+
 test "random use breaks nothing" {
   set_time_limit(120s)
   tab = example_at(each(Step.all).label)
