@@ -1,4 +1,5 @@
 // The dialog that adds or corrects a statement.
+import router
 import unicode
 import widgets/dialog
 import ../desk
@@ -68,6 +69,12 @@ pub view StatementForm(start: Draft, on.close) {
   var draft = start
   var problem: Text? = none
 
+  task keep_typing {
+    run while @draft != start
+
+    await router.ask_before_leaving("Leave without saving this statement?")
+  }
+
   fn save() {
     statement = @draft.finish() catch missing {
       @problem = missing.message
@@ -104,7 +111,7 @@ view SourceFields(edit draft: Draft) {
     <label>
       "Who said it"
       <select
-        value={@draft.source.map(option_value) else ""}
+        value={@choices.first_where(source => source == @draft.source).map(option_value) else ""}
         on.change={@draft.source = @choices.first_where(source => option_value(source) == value)}
       >
         <option value="">"Choose…"</option>

@@ -8,7 +8,7 @@ import ../rules/contradictions { check_statement }
 import ../rules/evidence { Source, Statement, is_from_claimant }
 import ../rules/scheme { Activity }
 import ../rules/support
-import ./statement_form { Draft, StatementForm, source_name }
+import ./statement_form { Draft, source_name }
 
 action ask_to_remove(statement: Statement) {
   skip if running
@@ -26,14 +26,14 @@ action ask_to_remove(statement: Statement) {
 }
 
 // The list is either about one activity or from one source, and a new statement starts with that.
+// The screen draws the form for `on.write`, so that it outlasts a list that another tab removes.
 pub view Statements(
   statements: [Statement],
   add_label: Str,
   activity: Activity? = none,
   source: Source? = none,
+  on.write: Draft,
 ) {
-  var editing: Draft? = none
-
   <div class="statements" tabindex="-1">
     for statement in statements {
       heading = if activity is none {
@@ -44,20 +44,17 @@ pub view Statements(
       <StatementRow
         statement={statement}
         heading={heading}
-        on.correct={@editing = Draft.of(statement)}
+        on.correct={on.write(Draft.of(statement))}
       />
     }
     <button
       class="small"
       aria-label={add_label}
-      on.click={@editing = Draft { id: desk.new_id(), activity, source }}
+      on.click={on.write(Draft { id: desk.new_id(), activity, source })}
     >
       <Icon name={icons.plus}/>"Add a statement"
     </button>
   </div>
-  if @editing is some(draft) {
-    <StatementForm key={draft.id} start={draft} on.close={@editing = none}/>
-  }
 }
 
 view StatementRow(statement: Statement, heading: Str, on.correct) {

@@ -6,6 +6,7 @@ import ../desk
 import ../parts/activity_icon { ActivityIcon }
 import ../parts/flags { Flags }
 import ../parts/standing { StandingBadge, Verdict }
+import ../parts/statement_form { Draft, StatementForm }
 import ../parts/statements { Statements }
 import ../rules/account { Account, days_in_week, most_days, risky_days }
 import ../rules/contradictions
@@ -47,6 +48,7 @@ pub view AccountScreen() {
 }
 
 view Interview(activity: Activity) {
+  var writing: Draft? = none
   live flags = contradictions.flags_for(desk.case, activity)
 
   <div class="questions">
@@ -70,6 +72,7 @@ view Interview(activity: Activity) {
       statements={desk.case.evidence.about(activity)}
       add_label="Add a statement"
       activity={activity}
+      on.write={@writing = value}
     />
     if Activity.all.get(Int(activity) + 1) is some(next) {
       <button class="onward" on.click={go_on_to(next)}>
@@ -78,6 +81,9 @@ view Interview(activity: Activity) {
       </button>
     }
   </div>
+  if @writing is some(draft) {
+    <StatementForm key={draft.id} start={draft} on.close={@writing = none}/>
+  }
 }
 
 view Week(activity: Activity) {

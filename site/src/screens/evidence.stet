@@ -1,8 +1,10 @@
 // The third step: the documents that the claimant brought, and what every source says.
 import icons { Icon }
+import router
 import unicode
 import widgets/dialog
 import ../desk
+import ../parts/statement_form { Draft, StatementForm }
 import ../parts/statements { Statements }
 import ../rules/blanks { shows_nothing }
 import ../rules/evidence { Document, Exhibit, Source }
@@ -35,6 +37,7 @@ action ask_to_remove(document: Document) {
 
 pub view EvidenceScreen() {
   var editing: Document? = none
+  var writing: Draft? = none
 
   <Gaps/>
   <div class="row">
@@ -50,7 +53,11 @@ pub view EvidenceScreen() {
   }
   <div class="parts exhibits" tabindex="-1">
     for exhibit in desk.case.evidence.exhibits() key exhibit.document.id {
-      <ExhibitCard exhibit={exhibit} on.correct={@editing = exhibit.document}/>
+      <ExhibitCard
+        exhibit={exhibit}
+        on.correct={@editing = exhibit.document}
+        on.write={@writing = value}
+      />
     }
   </div>
   <h2 class="later">"Other sources"</h2>
@@ -59,18 +66,28 @@ pub view EvidenceScreen() {
       source={:claimant}
       title="The claimant’s own words"
       note="Quoted where they back a ground, but not supporting evidence."
+      on.write={@writing = value}
     />
     <div class="stack">
       <SourceCard
         source={:assessor}
         title="The assessor’s report"
         note="Checked against the decision."
+        on.write={@writing = value}
       />
-      <SourceCard source={:adviser} title="Your own notes" note="Checked against the account."/>
+      <SourceCard
+        source={:adviser}
+        title="Your own notes"
+        note="Checked against the account."
+        on.write={@writing = value}
+      />
     </div>
   </div>
   if @editing is some(document) {
     <DocumentForm key={document.id} start={document} on.close={@editing = none}/>
+  }
+  if @writing is some(draft) {
+    <StatementForm key={draft.id} start={draft} on.close={@writing = none}/>
   }
 }
 
@@ -86,7 +103,7 @@ view Gaps() {
   </p>
 }
 
-view ExhibitCard(exhibit: Exhibit, on.correct) {
+view ExhibitCard(exhibit: Exhibit, on.correct, on.write: Draft) {
   document = exhibit.document
 
   <article class="card stack" aria-label={document.title}>
@@ -121,17 +138,19 @@ view ExhibitCard(exhibit: Exhibit, on.correct) {
       statements={desk.case.evidence.from_source(:document(document.id))}
       add_label="Add a statement from {document.title}"
       source={Source.document(document.id)}
+      on.write={on.write(value)}
     />
   </article>
 }
 
-view SourceCard(source: Source, title: Str, note: Str) {
+view SourceCard(source: Source, title: Str, note: Str, on.write: Draft) {
   <article class="card stack" aria-label={title}>
     <hgroup><h3>{title}</h3><p>{note}</p></hgroup>
     <Statements
       statements={desk.case.evidence.from_source(source)}
       add_label="Add a statement from {title}"
       source={source}
+      on.write={on.write(value)}
     />
   </article>
 }
@@ -139,6 +158,12 @@ view SourceCard(source: Source, title: Str, note: Str) {
 view DocumentForm(start: Document, on.close) {
   var draft = start
   var is_untitled = false
+
+  task keep_typing {
+    run while @draft != start
+
+    await router.ask_before_leaving("Leave without saving this document?")
+  }
 
   fn save() {
     document = Document {
