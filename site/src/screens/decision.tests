@@ -58,3 +58,13 @@ test "resting on some points shows their description" {
   wait(1s)
   expect tab.texts(css("[role=tooltip]")) == ["Cannot cook at all"]
 }
+
+test "an appeal that was due yesterday isn't said to be due today" {
+  tab = blank_case()
+  tab.type("Date of decision", "2027-01-30")
+  tab.click("Reference")
+  expect tab.texts(css(".deadline")) == ["The appeal is due today, 1 March 2027."]
+  wait(24h)
+  expect tab.texts(css(".deadline"))
+    == ["The appeal was due by 1 March 2027. Ask for more time when you send it."]
+}
