@@ -1,4 +1,4 @@
-import test_tabs { css, wait }
+import test_tabs { css, open_blank_tab, wait }
 import ../helpers { blank_case, example_at }
 
 with test_tabs
@@ -67,4 +67,21 @@ test "an appeal that was due yesterday isn't said to be due today" {
   wait(24h)
   expect tab.texts(css(".deadline"))
     == ["The appeal was due by 1 March 2027. Ask for more time when you send it."]
+}
+
+test "a page that's been left open shows what it would after a reload, in any time zone" {
+  tab = open_blank_tab()
+  tab.set_time_zone(each("Europe/London", "Pacific/Honolulu", "Asia/Kathmandu"))
+  tab.visit("/")
+  tab.click("Start a case")
+  tab.type("Date of decision", "2027-01-31")
+  tab.click("Reference")
+  for _ in 0..9 {
+    wait(8h + 5m)
+    left_open = tab.texts(css("main"))
+    tab.reload()
+    expect tab.texts(css("main")) == left_open
+  }
+
+  expect tab.has_text(css(".deadline"), "was due by 2 March 2027")
 }
