@@ -56,6 +56,14 @@ view Details() {
 view Deadline(deadline: time.Date) {
   var today = locale.local_date(Clock.now())
 
+  // One sleep until midnight would run late if the computer slept too.
+  task follow_the_date {
+    loop {
+      await sleep(1m)
+      @today = locale.local_date(Clock.now())
+    }
+  }
+
   days_left = time.days_between(@today else return, deadline)
   date = phrases.long_date(deadline)
 
