@@ -79,6 +79,13 @@ test "a question about closing one case can't erase the next" {
   expect other.value("Claimant’s name") == "Rosa Whitlock"
 }
 
+test "a question about a statement doesn't go on quoting it once the case is erased" {
+  tab = example_at("Evidence")
+  tab.click("Remove “Pain limits her walking to about 40 metres.”")
+  close_case(open_tab("/"))
+  expect not tab.screen().contains("Pain limits")
+}
+
 test "two tabs can work on the same case" {
   tab = blank_case()
   other = open_tab("/")
