@@ -1,5 +1,5 @@
 import json
-import test_tabs { BrowserTab, css, open_tab }
+import test_tabs { BrowserTab, css, open_tab, wait }
 import ./helpers { blank_case, example_at }
 
 with test_tabs
@@ -84,6 +84,26 @@ test "a question about a statement doesn't go on quoting it once the case is era
   tab.click("Remove “Pain limits her walking to about 40 metres.”")
   close_case(open_tab("/"))
   expect not tab.screen().contains("Pain limits")
+}
+
+test "whatever another tab has open, it shows nothing of a case that's been erased" {
+  (step, button) = each(
+    ("Account", "Correct “Could prepare food using a perching stool.”"),
+    ("Account", "Remove “Could prepare food using a perching stool.”"),
+    ("Evidence", "Add a statement from Care diary"),
+    ("Evidence", "Correct Care diary"),
+    ("Evidence", "Remove Care diary"),
+    ("Appeal", "Copy"),
+  )
+  tab = example_at(step)
+  tab.click(button)
+
+  other = open_tab("/")
+  close_case(other)
+  if each(false, true) { other.click("Start a case") }
+  fresh = open_tab("/?step={step.lower_ascii()}")
+  wait(10s)
+  expect tab.screen() == fresh.screen()
 }
 
 test "two tabs can work on the same case" {
