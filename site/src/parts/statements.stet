@@ -25,6 +25,13 @@ action ask_to_remove(statement: Statement) {
   }
 }
 
+// The question quotes the statement, so it goes when its case does.
+task drop_question {
+  restart on desk.opening
+
+  ask_to_remove.stop()
+}
+
 // The list is either about one activity or from one source, and a new statement starts with that.
 // The screen draws the form for `on.write`, so that it outlasts a list that another tab removes.
 pub view Statements(

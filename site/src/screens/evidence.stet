@@ -35,6 +35,13 @@ action ask_to_remove(document: Document) {
   }
 }
 
+// The question names the document, so it goes when its case does.
+task drop_question {
+  restart on desk.opening
+
+  ask_to_remove.stop()
+}
+
 pub view EvidenceScreen() {
   var editing: Document? = none
   var writing: Draft? = none
