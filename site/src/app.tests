@@ -106,6 +106,21 @@ test "nobody is asked about leaving a dialog that has nothing to lose" {
   expect tab.browser_messages().is_empty() and tab.texts(css("h1")) == ["The decision"]
 }
 
+test "the buttons that clear without asking leave the rest of the case alone" {
+  tab = example_at("Evidence")
+  statements = tab.texts(css("blockquote"))
+  tab.click("Decision")
+  tab.click("Clear Getting around")
+  expect tab.texts(css(".part-total")) == ["6 points: no award", "3 activities still to enter"]
+  tab.click("Account")
+  tab.click("Clear answers")
+  expect tab.texts(css("[role=tab] > :last-child"))
+    == ["To do", "+2", "+2", "+4", "+1", "Agreed", "−1", "Done", "Done", "Done"]
+  expect tab.texts(css(".rung .badge")) == ["Decision"]
+  tab.click("Evidence")
+  expect tab.texts(css("blockquote")) == statements
+}
+
 test "random use breaks nothing" {
   set_time_limit(120s)
   tab = example_at(each(Step.all).label)

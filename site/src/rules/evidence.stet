@@ -84,6 +84,7 @@ pub fn Evidence.put_statement(edit self, take statement: Statement) {
   claim succeeds == has_source(old @documents, old statement.source)
   claim if succeeds { @statements.has(old statement) } else { identical(self, old self) }
   claim every other in old @statements { other.id == (old statement).id or @statements.has(other) }
+  claim @documents == old @documents
 
   if not has_source(@documents, statement.source) { fail NoSuchDocument {} }
   match @statements.find_where(other => other.id == statement.id) {
@@ -94,6 +95,7 @@ pub fn Evidence.put_statement(edit self, take statement: Statement) {
 
 pub fn Evidence.remove_statement(edit self, id: Int) {
   claim every other in old @statements { @statements.has(other) == (other.id != id) }
+  claim @documents == old @documents
 
   @statements.retain(statement => statement.id != id)
 }
