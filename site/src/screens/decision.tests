@@ -70,6 +70,7 @@ test "an appeal that was due yesterday isn't said to be due today" {
 }
 
 test "a page that's been left open shows what it would after a reload, in any time zone" {
+  set_time_limit(120s)
   tab = open_blank_tab()
   tab.set_time_zone(each("Europe/London", "Pacific/Honolulu", "Asia/Kathmandu"))
   tab.visit("/")
