@@ -1,5 +1,10 @@
 // Steps that many of the page's tests begin with.
+import json
+import time
 import test_tabs { BrowserTab, open_tab }
+import ./rules/account { Account }
+import ./rules/case { Case, Entry }
+import ./rules/scheme { Activity, Level }
 
 pub fn blank_case() -> BrowserTab {
   tab = open_tab("/")
@@ -12,4 +17,24 @@ pub fn example_at(step: Str) -> BrowserTab {
   tab.click("Explore an example")
   tab.click(step)
   tab
+}
+
+pub fn case_at(step: Str, case: Case) -> BrowserTab {
+  tab = open_tab("/")
+  tab.store(:local, "appeal", "\{\"case\":{json.encode(case)}}")
+  tab.click(step)
+  tab
+}
+
+// Nothing is missing, and the decision and the account have (a) throughout. A test's clock starts
+// on 1 March 2027, so the appeal is in time.
+pub fn agreed_case() -> Case {
+  var case = Case { claimant: "Ivo Marsh", reference: "R-7", decided_on: time.Date.of(2027, 2, 20) }
+  for activity in Activity.all { set_finding(edit case, activity, awarded: :a, told: :a) }
+  case
+}
+
+// The account is the same on every day.
+pub fn set_finding(edit case: Case, activity: Activity, awarded: Level, told: Level) {
+  case.entries[activity] = Entry { awarded, account: Account { bad_days: 0, good_day: told } }
 }

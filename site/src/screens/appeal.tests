@@ -1,6 +1,6 @@
 import json
 import test_tabs { BrowserTab, css, open_tab }
-import ../helpers { blank_case, example_at }
+import ../helpers { agreed_case, blank_case, case_at, example_at, set_finding }
 import ../rules/account { Account }
 import ../rules/case { Case, Entry }
 import ../rules/evidence { Document, Statement }
@@ -9,6 +9,7 @@ import ../rules/scheme { Activity }
 with test_tabs
 
 const mark = "No supporting evidence. This ground rests on my own account alone."
+const risk_mark = "No supporting evidence of the risk of harm. That rests on my own account alone."
 
 test "the letter numbers its grounds, cites the evidence and marks what has none" {
   tab = example_at("Appeal")
@@ -168,4 +169,45 @@ test "a name that can't be seen is shown as not given, and pointed out" {
   tab.click("Appeal")
   expect tab.texts(css(".letter .detail span"))[0] == "[not given]"
   expect tab.is_visible("The name, reference or date is missing")
+}
+
+// Washing counts as (e) only because its 2 bad days are risky, and the diary doesn't mention harm.
+fn risky_washing() -> Case {
+  var case = agreed_case()
+  set_finding(edit case, :cooking, awarded: :b, told: :b)
+  case.entries[:washing] = Entry {
+    awarded: :b,
+    account: Account { bad_days: 2, good_day: :b, bad_day: :e, is_risky: true },
+  }
+
+  case.evidence.put_document(Document { id: 1, title: "Diary" })
+  case.evidence.put_statement(Statement {
+    id: 1,
+    activity: :washing,
+    source: :document(1),
+    words: "I washed her twice this week.",
+    level: :e,
+    when: :bad_days,
+  })
+
+  case
+}
+
+test "a ground that rests on a risk isn't backed by a document that doesn't speak of harm" {
+  tab = case_at("Findings", risky_washing())
+  expect tab.texts(css("td .badge")) == ["No evidence"]
+  tab.click("Routes")
+  expect tab.texts(css("[data-rate=lower] small")) == ["10 points · 1 without evidence"]
+  expect tab.texts(css(".large .unsupported")) == ["+6"]
+  tab.click("Evidence")
+  expect tab.texts(css(".gaps")) == ["No document yet backs the account of “Washing”."]
+  tab.click("Appeal")
+  expect tab.texts(css(".reminders li")) == ["No evidence supports ground 1"]
+  tab.click("Download")
+  expect tab.downloads()[0].text().lines().filter(line => line.starts_with("["))
+    == ["[{risk_mark}]"]
+  tab.set_printing(each(false, true))
+  expect tab.texts(css(".letter :is(blockquote > *, .marked)"))
+    == ["“I washed her twice this week.”", "E1, Diary", risk_mark]
+  expect tab.is_visible("Diary. Cited in ground 1.")
 }
