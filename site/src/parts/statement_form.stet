@@ -17,11 +17,12 @@ pub data Draft {
   page: Text = "",
   level: Level? = none,
   when: When? = none,
+  tells_of_risk: Bool = false,
 }
 
 pub fn Draft.of(statement: Statement) -> Draft {
-  Statement { id, activity, source, words, page, level, when } = statement
-  Draft { id, activity, source, words, page, level, when }
+  Statement { id, activity, source, words, page, level, when, tells_of_risk } = statement
+  Draft { id, activity, source, words, page, level, when, tells_of_risk }
 }
 
 type Missing { message: Text }
@@ -38,6 +39,7 @@ fn Draft.finish(self) -> Statement {
     activity: @activity else fail Missing { message: "Choose the activity." },
     when: @when else fail Missing { message: "Choose which days it’s about." },
     level: @level else fail Missing { message: "Choose the description that it fits." },
+    tells_of_risk: @tells_of_risk,
   }
 }
 
@@ -159,5 +161,9 @@ view MeaningFields(edit draft: Draft) {
         }
       }
     </select>
+  </label>
+  <label>
+    <input type="checkbox" checked={edit @draft.tells_of_risk}/>
+    "Says that trying alone would risk harm"
   </label>
 }

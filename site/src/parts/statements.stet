@@ -72,6 +72,7 @@ view StatementRow(statement: Statement, heading: Str, on.correct) {
         {heading} if not shows_nothing(statement.page) { ", page {statement.page}" }
       </strong>
       <span>"Fits ({statement.level.name}) on {statement.when.phrase}"</span>
+      if statement.tells_of_risk { <span>"Says that trying alone would risk harm"</span> }
       for tag in tags(desk.case, statement) { <span class="badge {tag.tone}">{tag.label}</span> }
     </figcaption>
     <div class="buttons">

@@ -4,6 +4,7 @@ import ../helpers { blank_case, example_at }
 with test_tabs
 
 const own_words = "“I can’t hold a knife or lift a pan, so Nina chops and drains everything.”"
+const risk_box = "Says that trying alone would risk harm"
 
 test "an activity's statements say who made them and how they bear on the account" {
   tab = example_at("Account")
@@ -70,4 +71,31 @@ test "a statement that's no longer from a document loses its page" {
   tab.type("Who said it", "Adviser’s note")
   tab.click("Save statement")
   expect tab.texts(css("figcaption strong"))[1] == "Adviser’s note"
+}
+
+test "a statement shows that it tells of a risk for as long as its box is ticked" {
+  tab = example_at("Account")
+  tab.click("Add a statement")
+  expect not tab.is_checked(risk_box)
+  tab.click("Cancel")
+
+  tab.click("Correct {own_words}")
+  tab.click(risk_box)
+  tab.click("Save statement")
+  tab.reload()
+  expect tab.texts(css("figcaption > *"))[..4]
+    == ["The claimant", "Fits (d) on bad days", risk_box, "Backs the account"]
+
+  tab.click("Correct {own_words}")
+  expect tab.is_checked(risk_box)
+  tab.click(risk_box)
+  tab.click("Save statement")
+  expect tab.count(css("figcaption"), showing: risk_box) == 0
+}
+
+test "in the example, only the home visit report's statement on washing tells of a risk" {
+  tab = example_at("Evidence")
+  expect tab.count(css(".statement"), showing: risk_box) == 1
+  expect tab.texts(css("[aria-label='Home visit report'] figcaption > *"))[..3]
+    == ["Washing, page 4", "Fits (d) on bad days", risk_box]
 }

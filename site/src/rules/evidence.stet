@@ -15,7 +15,8 @@ pub table When | phrase: Str {
   most_days    | "most days"
 }
 
-// `level` and `when` are the adviser's reading of the words: what they describe, and on which days.
+// The last three fields are the adviser's reading of the words: what they describe, on which days,
+// and whether they say that trying alone would risk harm.
 pub data Statement {
   key id: Int,
   activity: Activity,
@@ -24,6 +25,7 @@ pub data Statement {
   page: Text = "",
   level: Level,
   when: When,
+  tells_of_risk: Bool = false,
 }
 
 pub type NoSuchDocument {}

@@ -100,6 +100,7 @@ fn example_statements() -> List<Statement> {
       :bad_days,
       "During a flare she is at high risk of falling, and must not get out of the bath alone.",
       page: "4",
+      tells_of_risk: true,
     ),
     said(
       :dressing,
@@ -144,6 +145,7 @@ fn said(
   when: When,
   words: Str,
   page: Str = "",
+  tells_of_risk: Bool = false,
 ) -> Statement {
-  Statement { id: 0, activity, source, words, page, level, when }
+  Statement { id: 0, activity, source, words, page, level, when, tells_of_risk }
 }
