@@ -54,6 +54,18 @@ pub fn is_supported(case: Case, activity: Activity) -> Bool {
       }
   }
 
+  // Nor on a risk of harm that no document speaks of. Either the description would count with no
+  // risk, or a document tells of the risk, or one finds the difficulty beyond the bad days.
+  spec account = case.entry(activity).account
+  claim if result and account.counted() != Account { ..account, is_risky: false }.counted() {
+    any statement in case.evidence.statements {
+      statement.activity == activity
+        and statement.source is :document(_)
+        and is_quotable(case, statement)
+        and (statement.tells_of_risk or statement.when is :good_days | :most_days)
+    }
+  }
+
   // Nor is a ground marked when a document does back it.
   claim every statement in case.evidence.statements {
     if statement.activity == activity and statement.source != :claimant {
