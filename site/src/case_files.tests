@@ -150,6 +150,14 @@ test "a file opens if its document has a title and its statement has words" {
   expect tab.texts(css(".letter :is(blockquote > *, .marked)")) == ["“Stops.”", "E1, Note"]
 }
 
+test "a file from before the tick box opens, with no statement ticked" {
+  tab = open_tab("/")
+  choose_file(tab, "\{\"appeal_case\":{saved_case("Note", "Stops.")}}".bytes)
+  tab.click("Evidence")
+  tab.click("Correct “Stops.”")
+  expect not tab.is_checked("Says that trying alone would risk harm")
+}
+
 test "a file with a blank title or blank words is refused" {
   (title, words) = each(blanks)
   tab = open_tab("/")

@@ -96,13 +96,18 @@ view StatementRow(statement: Statement, heading: Str, on.correct) {
 
 table Tag       | label: Str            | tone: Literal {
   backs         | "Backs the account"   | "success"
+  omits_risk    | "Doesn’t mention the risk" | "warning"
   contradiction | "Contradiction"       | "danger"
   outside       | "Never in the appeal" | ""
 }
 
 fn tags(case: Case, statement: Statement) -> List<Tag> {
+  is_quotable = support.is_quotable(case, statement)
+  omits_risk = statement.source is :document(_)
+    and support.omits_the_risk(statement, case.entry(statement.activity).account)
   Tag.all.filter(tag => match tag {
-    :backs => support.is_quotable(case, statement)
+    :backs => is_quotable and not omits_risk
+    :omits_risk => is_quotable and omits_risk
     :contradiction => check_statement(case, statement) is not none
     :outside => not is_from_claimant(statement.source)
   })

@@ -18,7 +18,11 @@ pub data Ground {
   quotes: List<Quote>,
 }
 
-pub fn Ground.has_evidence(self) -> Bool { @quotes.any(quote => quote.exhibit is not none) }
+pub fn Ground.has_evidence(self) -> Bool { @quotes.any(quote => quote.is_evidence_for(@account)) }
+
+fn Quote.is_evidence_for(self, account: Account) -> Bool {
+  @exhibit is not none and not support.omits_the_risk(@statement, account)
+}
 
 pub fn grounds(case: Case) -> List<Ground> {
   claim every i in 0..result.size { result[i].number == i + 1 }
@@ -67,7 +71,7 @@ fn quotes_for(case: Case, activity: Activity) -> List<Quote> {
   }
 
   claim result.map(quote => quote.statement) == backing(case, activity)
-  claim result.any(quote => quote.exhibit is not none) == support.is_supported(case, activity)
+  claim result.any(quote => quote.is_evidence_for(case.entry(activity).account)) == support.is_supported(case, activity)
 
   var quotes = List<Quote>()
   for statement in case.evidence.statements {
@@ -92,7 +96,7 @@ pub spec fn are_grounds_of(case: Case, grounds: [Ground]) -> Bool {
     and every ground in grounds { is_faithful(case, ground) }
 }
 
-// A ground says only what the case does, and has evidence just when a document backs it.
+// A ground says only what the case does, and has evidence just when a document supports it.
 spec fn is_faithful(case: Case, ground: Ground) -> Bool {
   entry = case.entry(ground.activity)
   entry.awarded == ground.awarded

@@ -22,6 +22,7 @@ pub type Block =
   | signature
 
 const no_evidence = "No supporting evidence. This ground rests on my own account alone."
+const no_evidence_of_risk = "No supporting evidence of the risk of harm. That rests on my own account alone."
 
 pub fn letter(case: Case) -> List<Block> {
   claim lines(result) == letter_spec.whole(case, appeal.grounds(case))
@@ -142,7 +143,7 @@ fn numbered(grounds: [Ground]) -> Text {
 
 fn argue(ground: Ground) -> List<Block> {
   proved require ground.account.counted() == ground.claimed
-  claim result.has(:warning(no_evidence)) == not ground.has_evidence()
+  claim result.any(block => block is :warning(_)) == not ground.has_evidence()
   claim lines(result) == letter_spec.argument(ground, ground.has_evidence())
 
   activity = ground.activity
@@ -159,8 +160,13 @@ fn argue(ground: Ground) -> List<Block> {
     blocks.push(:quote(quote.statement.words, citation(quote)))
   }
 
-  if not ground.has_evidence() { blocks.push(:warning(no_evidence)) }
+  if not ground.has_evidence() { blocks.push(:warning(mark(ground))) }
   blocks
+}
+
+// A document that's quoted falls short of supporting its ground only by omitting the risk.
+fn mark(ground: Ground) -> Str {
+  if ground.quotes.any(quote => quote.exhibit is not none) { no_evidence_of_risk } else { no_evidence }
 }
 
 fn finding(activity: Activity, level: Level) -> Text {

@@ -31,6 +31,7 @@ test "a short appeal reads as it should, from top to bottom" {
     page: "2",
     level: :c,
     when: :bad_days,
+    tells_of_risk: true,
   })
 
   expect as_text(letter(case))
@@ -151,7 +152,7 @@ data Answers {
   tick: u8,
 }
 
-data Said { activity: Activity, source: u8, level: Level, when: When, is_blank: Bool }
+data Said { activity: Activity, source: u8, level: Level, when: When, is_blank: Bool, tells_of_risk: Bool }
 
 // Every part is scored and the awards are low, since a plain generated Case seldom has a ground.
 fn busy_case(answers: [Answers; 10], statements: [Said]) -> Case {
@@ -183,6 +184,7 @@ fn busy_case(answers: [Answers; 10], statements: [Said]) -> Case {
       words: if said.is_blank and id % 3 == 0 { " " } else { "Statement {id}" },
       level: said.level,
       when: said.when,
+      tells_of_risk: said.tells_of_risk,
     })
   }
 
@@ -251,7 +253,11 @@ test "each ground quotes and is marked as the README's rules say" (
     expect ground.contains("It should have found ({claimed.name})")
     expect ground.lines().filter(line => line.starts_with("    “")).map(line => copy line)
       == quoted.map(it => "    “{it.words}”")
-    expect ground.contains("[No supporting evidence.") == quoted.all(it => it.source == :claimant)
+    from_documents = quoted.filter(it => it.source != :claimant)
+    needs_risk = account.bad_days is some(2 | 3) and claimed != account.good_day
+    expect ground.contains("[No supporting evidence.") == from_documents.is_empty()
+    expect ground.contains("[No supporting evidence of the risk of harm.")
+      == (needs_risk and not from_documents.is_empty() and from_documents.all(it => it.when == :bad_days and not it.tells_of_risk))
     expect ground.contains("bad day")
       == (account.bad_days != 0 and (account.bad_days != 7 or account.is_risky))
   }

@@ -1,6 +1,7 @@
 // What the letter has to say about a case, word for word. letter.stet is proved to write just this.
 // Nothing here runs, and it mustn't share that file's code, or one slip would change both.
 import unicode
+import ./account { Account }
 import ./activity_set { ActivitySet, no_activities }
 import ./appeal { Ground, Quote }
 import ./blanks { shows_nothing }
@@ -131,8 +132,21 @@ pub spec fn in_points(count: Int) -> [u8] {
   decimal_with_commas(count) + if count == 1 { " point" } else { " points" }
 }
 
-spec fn mark() -> Line {
+spec fn plain_mark() -> Line {
   :warning("No supporting evidence. This ground rests on my own account alone.")
+}
+
+spec fn risk_mark() -> Line {
+  :warning("No supporting evidence of the risk of harm. That rests on my own account alone.")
+}
+
+spec fn is_mark(line: Line) -> Bool { line == plain_mark() or line == risk_mark() }
+
+// The risk's mark is for a ground that quotes a document, and wouldn't count without the risk.
+spec fn mark(ground: Ground) -> Line {
+  needs_risk = Account { ..ground.account, is_risky: false }.counted() != ground.claimed
+  quotes_a_document = any quote in ground.quotes { quote.exhibit is not none }
+  if needs_risk and quotes_a_document { risk_mark() } else { plain_mark() }
 }
 
 pub spec fn arguments(case: Case, grounds: [Ground]) -> [Line] {
@@ -155,7 +169,7 @@ pub spec fn argument(ground: Ground, is_supported: Bool) -> List<Line> {
     :paragraph(week(ground).join(" ")),
   ]
     + ground.quotes.map(quoted)
-    + if is_supported { [] } else { [mark()] }
+    + if is_supported { [] } else { [mark(ground)] }
 }
 
 pub spec fn scored(activity: Activity, level: Level) -> [u8] {
@@ -239,7 +253,7 @@ pub spec fn written(block: Block) -> [u8] {
 
 // However many grounds there are, none that lacks evidence goes unmarked.
 pub proof fn every_mark_is_there(case: Case, grounds: [Ground]) {
-  claim whole(case, grounds).count(line => line == mark())
+  claim whole(case, grounds).count(is_mark)
     == grounds.count(ground => not support.is_supported(case, ground.activity))
 
   only_grounds_quote_and_mark(case, grounds)
@@ -247,12 +261,12 @@ pub proof fn every_mark_is_there(case: Case, grounds: [Ground]) {
 }
 
 proof fn count_marks(case: Case, grounds: [Ground]) {
-  claim arguments(case, grounds).count(line => line == mark())
+  claim arguments(case, grounds).count(is_mark)
     == grounds.count(ground => not support.is_supported(case, ground.activity))
 
   if grounds.last() is some(last) {
     count_marks(case, grounds[..grounds.size - 1])
-    prove last.quotes.map(quoted).count(line => line == mark()) == 0
+    prove last.quotes.map(quoted).count(is_mark) == 0
   }
 }
 
@@ -288,7 +302,7 @@ spec fn is_fair_quote(case: Case, line: Line) -> Bool {
 }
 
 proof fn only_grounds_quote_and_mark(case: Case, grounds: [Ground]) {
-  claim every line in opening(case) { line is not :quote(_, _) and line != mark() }
+  claim every line in opening(case) { line is not :quote(_, _) and not is_mark(line) }
   claim every line in Part.all.flat_map(part => request(case, part, grounds)) {
     line is :paragraph(_)
   }

@@ -39,6 +39,17 @@ pub fn is_quotable(case: Case, statement: Statement) -> Bool {
     and backs(statement, case.entry(statement.activity).account)
 }
 
+// Whether a statement is about bad days that decide the description only by their risk, and doesn't
+// tell of that risk. It's still quoted, but isn't supporting evidence.
+pub fn omits_the_risk(statement: Statement, account: Account) -> Bool {
+  claim result
+    == (statement.when == :bad_days
+      and not statement.tells_of_risk
+      and account.counted() != Account { ..account, is_risky: false }.counted())
+
+  account.rests_on_risk() and statement.when == :bad_days and not statement.tells_of_risk
+}
+
 // The claimant's own words are quoted, but only a document is supporting evidence.
 pub fn is_supported(case: Case, activity: Activity) -> Bool {
   // A ground never passes as supported unless a document describes at least what it claims.
@@ -66,10 +77,10 @@ pub fn is_supported(case: Case, activity: Activity) -> Bool {
     }
   }
 
-  // Nor is a ground marked when a document does back it.
+  // Nor is a ground marked when a document does back it, and any risk that it rests on.
   claim every statement in case.evidence.statements {
     if statement.activity == activity and statement.source != :claimant {
-      result or not is_quotable(case, statement)
+      result or not is_quotable(case, statement) or omits_the_risk(statement, account)
     }
   }
 
@@ -77,6 +88,7 @@ pub fn is_supported(case: Case, activity: Activity) -> Bool {
     statement.activity == activity
       and statement.source is :document(_)
       and is_quotable(case, statement)
+      and not omits_the_risk(statement, case.entry(activity).account)
   })
 }
 

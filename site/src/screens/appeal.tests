@@ -3,7 +3,7 @@ import test_tabs { BrowserTab, css, open_tab }
 import ../helpers { agreed_case, blank_case, case_at, example_at, set_finding }
 import ../rules/account { Account }
 import ../rules/case { Case, Entry }
-import ../rules/evidence { Document, Statement }
+import ../rules/evidence { Document, Statement, When }
 import ../rules/scheme { Activity }
 
 with test_tabs
@@ -210,4 +210,63 @@ test "a ground that rests on a risk isn't backed by a document that doesn't spea
   expect tab.texts(css(".letter :is(blockquote > *, .marked)"))
     == ["“I washed her twice this week.”", "E1, Diary", risk_mark]
   expect tab.is_visible("Diary. Cited in ground 1.")
+}
+
+test "ticking the statement backs the ground, and takes the mark away" {
+  tab = case_at("Evidence", risky_washing())
+  expect tab.texts(css(".statement .badge")) == ["Doesn’t mention the risk"]
+  tab.click("Correct “I washed her twice this week.”")
+  tab.click("Says that trying alone would risk harm")
+  tab.click("Save statement")
+  expect tab.texts(css(".statement .badge, .gaps")) == ["Backs the account"]
+  tab.click("Findings")
+  expect tab.texts(css("td .badge")) == ["Backed"]
+  tab.click("Routes")
+  expect tab.texts(css("[data-rate=lower] small")) == ["10 points · fully backed"]
+  tab.click("Appeal")
+  expect tab.texts(css(".letter :is(cite, .marked)")) == ["E1, Diary"]
+}
+
+fn marks(case: Case) -> List<Text> { case_at("Appeal", case).texts(css(".marked")) }
+
+test "a statement needs no tick if the description or the statement goes beyond the risky days" {
+  var case = risky_washing()
+  diary = copy case.evidence.statements[0]
+  case.change_entry(:washing, entry => entry.account.bad_days = 4)
+  expect marks(case) == []
+
+  case = risky_washing()
+  case.change_entry(:washing, entry => entry.account.good_day = :e)
+  expect marks(case) == []
+
+  case = risky_washing()
+  case.evidence.put_statement(Statement { ..diary, when: each(When.most_days, When.good_days) })
+  expect marks(case) == []
+}
+
+test "a tick counts only on a document's statement that fits the ground" {
+  var case = risky_washing()
+  ticked = Statement { ..case.evidence.statements[0], id: 2, tells_of_risk: true }
+  case.evidence.put_statement(
+    each(
+      Statement { ..ticked, source: :claimant },
+      Statement { ..ticked, source: :assessor },
+      Statement { ..ticked, level: :d },
+      Statement { ..ticked, activity: :dressing },
+      Statement { ..ticked, words: " " },
+    )
+  )
+
+  expect marks(case) == [risk_mark]
+}
+
+test "a ground that rests on a risk and quotes no document has the plain mark" {
+  var case = risky_washing()
+  case.evidence.put_statement(Statement {
+    ..case.evidence.statements[0],
+    source: :claimant,
+    tells_of_risk: each(false, true),
+  })
+
+  expect marks(case) == [mark]
 }
