@@ -1,5 +1,7 @@
+import clock { FakeClock }
 import json
-import test_tabs { BrowserTab, css, open_tab }
+import test_tabs { BrowserTab, css, open_tab, wait }
+import time
 import ../helpers { agreed_case, blank_case, case_at, example_at, set_finding }
 import ../rules/account { Account }
 import ../rules/case { Case, Entry }
@@ -269,4 +271,42 @@ test "a ground that rests on a risk and quotes no document has the plain mark" {
   })
 
   expect marks(case) == [mark]
+}
+
+const all_clear = "Nothing is missing, and nothing conflicts."
+
+fn clock_at(moment: Str) -> FakeClock {
+  FakeClock { ms: (time.parse(moment) else panic("that isn't a moment")).ms() }
+}
+
+// What the adviser reads under "Before you send it".
+fn checks(tab: BrowserTab) -> List<Text> { tab.texts(css("aside :is(.reminders li, .success)")) }
+
+test "an appeal that's late, or against a decision that's yet to come, is pointed out"
+    with Clock = clock_at("2027-01-09T12:00:00Z") {
+  (date, said) = each(
+    ("2026-10-01", "The appeal was due by 31 October 2026"),
+    ("2026-12-09", "The appeal was due by 8 January 2027"),
+    ("2026-12-10", all_clear),
+    ("2027-01-09", all_clear),
+    ("2027-01-10", "The date of decision is in the future"),
+    ("9999-12-31", "The date of decision is in the future"),
+  )
+  tab = case_at("Appeal", Case { ..agreed_case(), decided_on: time.Date.parse(date) })
+  expect checks(tab) == [said]
+  if said != all_clear {
+    tab.click(said)
+    expect tab.texts(css("h1")) == ["The decision"]
+  }
+}
+
+test "a page that's left open past midnight gains the reminder that the appeal is late"
+    with Clock = clock_at("2027-01-09T23:57:00Z") {
+  tab = case_at("Appeal", Case { ..risky_washing(), decided_on: time.Date.of(2026, 12, 10) })
+  written = tab.texts(css(".letter"))
+  wait(2m)
+  expect checks(tab) == ["No evidence supports ground 1"]
+  wait(2m)
+  expect checks(tab) == ["The appeal was due by 9 January 2027", "No evidence supports ground 1"]
+  expect tab.texts(css(".letter")) == written
 }
