@@ -1,6 +1,6 @@
 import clock { FakeClock }
 import json
-import test_tabs { BrowserTab, css, open_tab, wait }
+import test_tabs { BrowserTab, css, open_blank_tab, open_tab, wait }
 import time
 import ../helpers { agreed_case, blank_case, case_at, example_at, set_finding }
 import ../rules/account { Account }
@@ -309,4 +309,43 @@ test "a page that's left open past midnight gains the reminder that the appeal i
   wait(2m)
   expect checks(tab) == ["The appeal was due by 9 January 2027", "No evidence supports ground 1"]
   expect tab.texts(css(".letter")) == written
+}
+
+// Each zone's name, and how many minutes it's ahead of UTC in January.
+const zones: List<(Text, Int)> = [
+  ("Europe/London", 0), ("Pacific/Honolulu", -600), ("Asia/Kathmandu", 345),
+]
+
+type Zone = Int where 0 <= it < 3
+type Hour = Int where 0 <= it < 24
+
+test "an open page gives the all-clear just from the day of the decision to the thirtieth after" (
+  zone: Zone,
+  hour: Hour,
+  is_near_deadline: Bool,
+) with Clock = clock_at("2027-01-09T00:02:00Z") {
+  set_time_limit(120s)
+  (name, minutes_ahead) = zones[zone]
+  wait(1h * hour)
+  decided_on = (if is_near_deadline {
+    time.Date.of(2026, 12, 10)
+  } else {
+    time.Date.of(2027, 1, 10)
+  }) else panic("no such date")
+
+  tab = open_blank_tab()
+  tab.set_time_zone(name)
+  tab.visit("/?step=appeal")
+  tab.store(:local, "appeal", "\{\"case\":{json.encode(Case { ..agreed_case(), decided_on })}}")
+  for _ in 0..3 {
+    age = time.days_between(decided_on, time.date(Clock.now() + 1m * minutes_ahead))
+    expect checks(tab) == [
+      match age {
+        0..=30 => all_clear
+        31.. => "The appeal was due by 9 January 2027"
+        else => "The date of decision is in the future"
+      },
+    ]
+    wait(9h)
+  }
 }
