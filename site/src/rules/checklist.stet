@@ -1,4 +1,5 @@
 // What the adviser should look at before sending the letter. None of it goes in the letter.
+import time
 import ./appeal
 import ./blanks { shows_nothing }
 import ./case { Case }
@@ -7,6 +8,8 @@ import ./scheme { Activity, Part }
 import ./scoring
 
 pub type Reminder =
+  | late(deadline: time.Date)
+  | future_decision
   | missing_details
   | unscored(Part)
   | unfinished(count: Int)
@@ -14,8 +17,18 @@ pub type Reminder =
   | contradictions(count: Int)
   | left_out(count: Int)
 
-pub fn reminders(case: Case) -> List<Reminder> {
+pub fn reminders(case: Case, today: time.Date?) -> List<Reminder> {
+  // The first reminder says so if the decision is over 30 days old, or is yet to come.
+  claim if case.decided_on is some(decided) and today is some(day) {
+    match time.days_between(decided, day) {
+      0..=30 => every reminder in result { reminder is not :late(_) | :future_decision }
+      31.. => result.first() is some(:late(due)) and time.days_between(decided, due) == 30
+      else => result.first() is some(:future_decision)
+    }
+  }
+
   var found = List<Reminder>()
+  if check_date(case, today) is some(reminder) { found.push(reminder) }
   if not has_details(case) { found.push(:missing_details) }
   for part in Part.all {
     if not scoring.is_scored(case, part) { found.push(:unscored(part)) }
@@ -36,6 +49,13 @@ pub fn reminders(case: Case) -> List<Reminder> {
     Part.all.sum(part => scoring.disputed(case, part).size() - scoring.chosen(case, part).size())
   if left_out > 0 { found.push(:left_out(left_out)) }
   found
+}
+
+fn check_date(case: Case, today: time.Date?) -> Reminder? {
+  day = try today
+  if time.days_between(day, try case.decided_on) > 0 { return :future_decision }
+  deadline = try case.deadline()
+  if time.days_between(deadline, day) > 0 { :late(deadline) } else { none }
 }
 
 fn has_details(case: Case) -> Bool {

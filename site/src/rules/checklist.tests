@@ -1,12 +1,14 @@
 import time
 import ./example { example_case }
 
+const today = time.Date.of(2026, 12, 14)
+
 test "each missing detail is pointed out" {
   case = example_case(decided_on: time.Date.of(2026, 12, 1))
-  expect reminders(case) == [:unsupported([2, 5, 7]), :contradictions(3)]
-  expect reminders(Case { ..case, claimant: " " }).has(:missing_details)
-  expect reminders(Case { ..case, reference: "" }).has(:missing_details)
-  expect reminders(Case { ..case, decided_on: none }).has(:missing_details)
+  expect reminders(case, today) == [:unsupported([2, 5, 7]), :contradictions(3)]
+  expect reminders(Case { ..case, claimant: " " }, today).has(:missing_details)
+  expect reminders(Case { ..case, reference: "" }, today).has(:missing_details)
+  expect reminders(Case { ..case, decided_on: none }, today).has(:missing_details)
 }
 
 test "disputes that are left out are counted in both parts" {
@@ -15,5 +17,5 @@ test "disputes that are left out are counted in both parts" {
     case.change_entry(activity, entry => entry.is_left_out = true)
   }
 
-  expect reminders(case).has(:left_out(2))
+  expect reminders(case, today).has(:left_out(2))
 }

@@ -139,7 +139,8 @@ test "in every field, text that can't be seen counts the same as none" {
   unseen = example_with(field, each(" ", "\u{200b}", "\u{ad}", "\u{200f} \u{3164}\u{7}"))
   empty = example_with(field, "")
   expect letter(unseen) == letter(empty)
-  expect checklist.reminders(unseen) == checklist.reminders(empty)
+  today = time.Date.of(2026, 12, 14)
+  expect checklist.reminders(unseen, today) == checklist.reminders(empty, today)
   expect letter(example_with(field, "7")) != letter(empty)
 }
 

@@ -2,6 +2,7 @@
 import browser
 import icons { Icon }
 import widgets/toasts
+import ../calendar { calendar }
 import ../desk
 import ../rules/checklist { Reminder }
 import ../rules/letter { Block }
@@ -63,7 +64,8 @@ view LetterBlock(block: Block) {
 }
 
 view Checklist() {
-  live reminders = checklist.reminders(desk.case)
+  live dates = calendar()
+  live reminders = checklist.reminders(desk.case, @dates.today)
 
   <div class="card stack">
     <h2>"Before you send it"</h2>
@@ -84,6 +86,8 @@ view Checklist() {
 // Gives the step where a reminder can be dealt with, and its words.
 fn word(reminder: Reminder) -> (Step, Text) {
   match reminder {
+    :late(deadline) => (:decision, "The appeal was due by {phrases.long_date(deadline)}")
+    :future_decision => (:decision, "The date of decision is in the future")
     :missing_details => (:decision, "The name, reference or date is missing")
     :unscored(part) => (:decision, "{part.title} is left out until all its points are entered")
     :unfinished(count) =>

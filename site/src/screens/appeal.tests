@@ -301,12 +301,12 @@ test "an appeal that's late, or against a decision that's yet to come, is pointe
 }
 
 test "a page that's left open past midnight gains the reminder that the appeal is late"
-    with Clock = clock_at("2027-01-09T23:57:00Z") {
+    with Clock = clock_at("2027-01-09T23:57:30Z") {
   tab = case_at("Appeal", Case { ..risky_washing(), decided_on: time.Date.of(2026, 12, 10) })
   written = tab.texts(css(".letter"))
   wait(2m)
   expect checks(tab) == ["No evidence supports ground 1"]
-  wait(2m)
+  wait(31s)
   expect checks(tab) == ["The appeal was due by 9 January 2027", "No evidence supports ground 1"]
   expect tab.texts(css(".letter")) == written
 }
@@ -326,7 +326,6 @@ test "an open page gives the all-clear just from the day of the decision to the 
 ) with Clock = clock_at("2027-01-09T00:02:00Z") {
   set_time_limit(120s)
   (name, minutes_ahead) = zones[zone]
-  wait(1h * hour)
   decided_on = (if is_near_deadline {
     time.Date.of(2026, 12, 10)
   } else {
@@ -337,6 +336,7 @@ test "an open page gives the all-clear just from the day of the decision to the 
   tab.set_time_zone(name)
   tab.visit("/?step=appeal")
   tab.store(:local, "appeal", "\{\"case\":{json.encode(Case { ..agreed_case(), decided_on })}}")
+  wait(1h * hour)
   for _ in 0..3 {
     age = time.days_between(decided_on, time.date(Clock.now() + 1m * minutes_ahead))
     expect checks(tab) == [

@@ -1,6 +1,6 @@
 // The first step: who the claimant is, and the points that the decision gave.
-import locale
 import time
+import ../calendar { calendar }
 import ../desk
 import ../rules/descriptions { describe }
 import ../rules/phrases
@@ -54,17 +54,9 @@ view Details() {
 }
 
 view Deadline(deadline: time.Date) {
-  var today = locale.local_date(Clock.now())
+  live dates = calendar()
 
-  // One sleep until midnight would run late if the computer slept too.
-  task follow_the_date {
-    loop {
-      await sleep(1m)
-      @today = locale.local_date(Clock.now())
-    }
-  }
-
-  days_left = time.days_between(@today else return, deadline)
+  days_left = time.days_between(@dates.today else return, deadline)
   date = phrases.long_date(deadline)
 
   <p class="deadline" class.danger={days_left < 0}>
