@@ -26,15 +26,13 @@ pub fn case_at(step: Str, case: Case) -> BrowserTab {
   tab
 }
 
-// Nothing is missing, and the decision and the account have (a) throughout. A test's clock starts
-// on 1 March 2027, so the appeal is in time.
-pub fn agreed_case() -> Case {
+// Each finding is an activity, what was awarded, and what the account has on every day. The rest
+// have (a) in both. A test's clock starts on 1 March 2027, so the appeal is in time.
+pub fn case_with(findings: [(Activity, Level, Level)]) -> Case {
   var case = Case { claimant: "Ivo Marsh", reference: "R-7", decided_on: time.Date.of(2027, 2, 20) }
-  for activity in Activity.all { set_finding(edit case, activity, awarded: :a, told: :a) }
-  case
-}
+  for (activity, awarded, told) in Activity.all.map(it => (it, Level.a, Level.a)) + findings {
+    case.entries[activity] = Entry { awarded, account: Account { bad_days: 0, good_day: told } }
+  }
 
-// The account is the same on every day.
-pub fn set_finding(edit case: Case, activity: Activity, awarded: Level, told: Level) {
-  case.entries[activity] = Entry { awarded, account: Account { bad_days: 0, good_day: told } }
+  case
 }

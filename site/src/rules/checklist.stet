@@ -10,6 +10,7 @@ import ./scoring
 pub type Reminder =
   | late(deadline: time.Date)
   | future_decision
+  | could_lose(part: Part, pounds: Int)
   | missing_details
   | unscored(Part)
   | unfinished(count: Int)
@@ -27,8 +28,23 @@ pub fn reminders(case: Case, today: time.Date?) -> List<Reminder> {
     }
   }
 
+  // Whatever pay is at risk has a reminder with its amount, and no other amount is named.
+  claim every part: Part {
+    pounds = scoring.pay_at_risk(case, part)
+    pounds <= 0 or result.has(:could_lose(part, pounds))
+  }
+
+  claim every reminder in result {
+    if reminder is :could_lose(part, pounds) { pounds > 0 and pounds == scoring.pay_at_risk(case, part) }
+  }
+
   var found = List<Reminder>()
   if check_date(case, today) is some(reminder) { found.push(reminder) }
+  for part in Part.all {
+    pounds = scoring.pay_at_risk(case, part)
+    if pounds > 0 { found.push(:could_lose(part, pounds)) }
+  }
+
   if not has_details(case) { found.push(:missing_details) }
   for part in Part.all {
     if not scoring.is_scored(case, part) { found.push(:unscored(part)) }

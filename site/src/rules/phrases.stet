@@ -1,8 +1,8 @@
-// Pieces of English that the letter and the page share.
+// Pieces of English that the letter and the page's screens share.
 import time
 import zone
 import ./descriptions { describe }
-import ./scheme { Activity, Level, Rate }
+import ./scheme { Activity, Level, Part, Rate }
 
 pub fn points(count: Int) -> Text { count.with_noun("point", "points") }
 
@@ -16,6 +16,10 @@ pub table the_rate(rate: Rate) -> Str {
   :nothing => "no award"
   :lower   => "the lower rate"
   :higher  => "the higher rate"
+}
+
+pub fn could_lose(part: Part, pounds: Int) -> Text {
+  "Appealing could lose £{pounds} a week for {part.title}"
 }
 
 // Gives "1", "1 and 2" or "1, 2 and 3".

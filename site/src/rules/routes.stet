@@ -133,8 +133,7 @@ proof fn holds_a_route(case: Case, part: Part, rate: Rate, set: ActivitySet) {
 pub fn survives_losses(case: Case, part: Part, rate: Rate, route: ActivitySet) -> Bool {
   claim result == (scoring.rescored_at_worst(case, part, route) >= part.threshold(rate))
 
-  scoring.total_if_won(case, part, route) - scoring.total_at_risk(case, part)
-    >= part.threshold(rate)
+  scoring.total_at_worst(case, part, route) >= part.threshold(rate)
 }
 
 // Whether winning or losing this dispute could make the difference to some rate.

@@ -1,7 +1,7 @@
 // Compares the decision with the claimant's account, and adds up the points.
 import ./activity_set { ActivitySet, no_activities }
 import ./case { Case }
-import ./scheme { Activity, Level, Part, Points }
+import ./scheme { Activity, Level, Part, Points, weekly_pay }
 
 // A finding for which the claimant's account gives a higher description than the decision did.
 pub data Dispute { key activity: Activity, awarded: Level, claimed: Level }
@@ -97,6 +97,38 @@ pub fn total_if_won(case: Case, part: Part, won: ActivitySet) -> Int {
   part_sum(part, activity => {
     awarded_points(case, activity) + if won.has(activity) { gain(case, activity) } else { 0 }
   })
+}
+
+// The same, if every point that's at risk is lost as well.
+pub fn total_at_worst(case: Case, part: Part, won: ActivitySet) -> Int {
+  claim result == rescored_at_worst(case, part, won)
+
+  total_if_won(case, part, won) - total_at_risk(case, part)
+}
+
+// The pounds a week that would go if no dispute were won, and every point at risk were lost.
+pub fn pay_at_risk(case: Case, part: Part) -> Int {
+  spec paid_now = paid_for(part, rescored(case, part, no_activities))
+  claim result == if is_scored(case, part) {
+    paid_now - paid_for(part, rescored_at_worst(case, part, no_activities))
+  } else { 0 }
+
+  // Whichever disputes are won, nobody loses more than they were told that they could.
+  claim if is_scored(case, part) {
+    every won: ActivitySet { paid_for(part, rescored_at_worst(case, part, won)) >= paid_now - result }
+  }
+
+  if not is_scored(case, part) { return 0 }
+  weekly_pay(part, part.rate_for(awarded_total(case, part)))
+    - weekly_pay(part, part.rate_for(total_at_worst(case, part, no_activities)))
+}
+
+// The scheme's figures are spelled out, so that a slip in its tables can't change these too.
+spec fn paid_for(part: Part, points: Int) -> Int {
+  match part {
+    :living => if points >= 16 { 105 } else if points >= 10 { 70 } else { 0 }
+    :mobility => if points >= 14 { 75 } else if points >= 8 { 30 } else { 0 }
+  }
 }
 
 fn part_sum(part: Part, points: pure fn(Activity) -> Int) -> Int {

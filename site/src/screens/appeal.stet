@@ -88,6 +88,7 @@ fn word(reminder: Reminder) -> (Step, Text) {
   match reminder {
     :late(deadline) => (:decision, "The appeal was due by {phrases.long_date(deadline)}")
     :future_decision => (:decision, "The date of decision is in the future")
+    :could_lose(part, pounds) => (:routes, phrases.could_lose(part, pounds))
     :missing_details => (:decision, "The name, reference or date is missing")
     :unscored(part) => (:decision, "{part.title} is left out until all its points are entered")
     :unfinished(count) =>

@@ -2,7 +2,7 @@ import clock { FakeClock }
 import json
 import test_tabs { BrowserTab, css, open_blank_tab, open_tab, wait }
 import time
-import ../helpers { agreed_case, blank_case, case_at, example_at, set_finding }
+import ../helpers { blank_case, case_at, case_with, example_at }
 import ../rules/account { Account }
 import ../rules/case { Case, Entry }
 import ../rules/evidence { Document, Statement, When }
@@ -175,8 +175,7 @@ test "a name that can't be seen is shown as not given, and pointed out" {
 
 // Washing counts as (e) only because its 2 bad days are risky, and the diary doesn't mention harm.
 fn risky_washing() -> Case {
-  var case = agreed_case()
-  set_finding(edit case, :cooking, awarded: :b, told: :b)
+  var case = case_with([(:cooking, :b, :b)])
   case.entries[:washing] = Entry {
     awarded: :b,
     account: Account { bad_days: 2, good_day: :b, bad_day: :e, is_risky: true },
@@ -292,7 +291,7 @@ test "an appeal that's late, or against a decision that's yet to come, is pointe
     ("2027-01-10", "The date of decision is in the future"),
     ("9999-12-31", "The date of decision is in the future"),
   )
-  tab = case_at("Appeal", Case { ..agreed_case(), decided_on: time.Date.parse(date) })
+  tab = case_at("Appeal", Case { ..case_with([]), decided_on: time.Date.parse(date) })
   expect checks(tab) == [said]
   if said != all_clear {
     tab.click(said)
@@ -335,7 +334,7 @@ test "an open page gives the all-clear just from the day of the decision to the 
   tab = open_blank_tab()
   tab.set_time_zone(name)
   tab.visit("/?step=appeal")
-  tab.store(:local, "appeal", "\{\"case\":{json.encode(Case { ..agreed_case(), decided_on })}}")
+  tab.store(:local, "appeal", "\{\"case\":{json.encode(Case { ..case_with([]), decided_on })}}")
   wait(1h * hour)
   for _ in 0..3 {
     age = time.days_between(decided_on, time.date(Clock.now() + 1m * minutes_ahead))
@@ -348,4 +347,27 @@ test "an open page gives the all-clear just from the day of the decision to the 
     ]
     wait(9h)
   }
+}
+
+test "what an appeal could lose comes after the date and before the rest, and isn't in the letter" {
+  var case = case_with([(:eating, :e, :a), (:walking, :d, :b), (:stairs, :a, :b)])
+  (case.claimant, case.decided_on) = ("", time.Date.of(2026, 10, 1))
+  tab = case_at("Appeal", case)
+  expect checks(tab) == [
+    "The appeal was due by 31 October 2026",
+    "Appealing could lose £70 a week for Daily living",
+    "Appealing could lose £30 a week for Getting around",
+    "The name, reference or date is missing",
+    "No evidence supports ground 1",
+    "2 contradictions to look at",
+  ]
+
+  tab.click("Download")
+  for text in [tab.texts(css(".letter"))[0], tab.downloads()[0].text()] {
+    expect text.contains("Ground 1: Using stairs")
+    expect ["£", "lose", "lost", "risk", "due by"].filter(words => text.contains(words)) == []
+  }
+
+  tab.click("Appealing could lose £30 a week for Getting around")
+  expect tab.texts(css("h1")) == ["Routes to a higher award"]
 }

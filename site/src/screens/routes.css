@@ -7,6 +7,7 @@
 .outcome dt, .outcome dd { margin: 0; color: var(--muted-foreground); font-size: 0.9rem; font-weight: 400 }
 .outcome dt + dd { color: var(--foreground); font: 700 1.6rem/1.3 var(--font-heading) }
 .better dt + dd { color: var(--primary-text) }
+.at-worst { max-width: none; margin: -0.5rem 0 0; color: var(--amber); font-weight: 600 }
 
 .routes { display: grid; gap: 0.5rem; padding-top: 1.25rem; border-top: 1px solid var(--border) }
 .routes hgroup p { max-width: none }

@@ -55,6 +55,7 @@ view Outcome(part: Part) {
       <dd>"£{(extra * 52).with_commas()} a year"</dd>
     </div>
   </dl>
+  <Losses part={part}/>
   <PointsBar
     case={desk.case}
     part={part}
@@ -62,6 +63,23 @@ view Outcome(part: Part) {
     marks={[Rate.lower, Rate.higher]}
     is_large={true}
   />
+}
+
+view Losses(part: Part) {
+  at_risk = scoring.total_at_risk(desk.case, part)
+
+  if at_risk == 0 { return }
+
+  left = scoring.total_at_worst(desk.case, part, scoring.chosen(desk.case, part))
+  verb = if at_risk == 1 { "is" } else { "are" }
+  pounds = scoring.pay_at_risk(desk.case, part)
+
+  <p class="at-worst" aria-live="polite">
+    "If the {points(at_risk)} at risk {verb} lost as well: {points(left)}, {the_rate(part.rate_for(left))}."
+  </p>
+  if pounds > 0 {
+    <p class="alert danger">{phrases.could_lose(part, pounds)}</p>
+  }
 }
 
 view Disputes(part: Part) {

@@ -1,5 +1,5 @@
-import test_tabs { css }
-import ../helpers { blank_case, example_at }
+import test_tabs { BrowserTab, css }
+import ../helpers { blank_case, case_at, case_with, example_at }
 
 with test_tabs
 
@@ -149,4 +149,75 @@ test "a rate isn't ruled out while some of the account is still to be taken" {
   expect tab.texts(css("[data-part=mobility] .alert")) == [
     "No description counts yet for “Using stairs” and “Making journeys”, so there may be more routes, or more points at risk.",
   ]
+}
+
+// What Routes says could be lost.
+fn losses(tab: BrowserTab) -> List<Text> {
+  tab.click("Routes")
+  tab.texts(css(".at-worst, .alert.danger"))
+}
+
+fn loss_reminders(tab: BrowserTab) -> List<Text> {
+  tab.click("Appeal")
+  tab.texts(css(".reminders li", showing: "Appealing could lose"))
+}
+
+test "the total without the points at risk follows the ticks" {
+  tab = case_at("Routes", case_with([(:walking, :b, :c), (:stairs, :b, :c), (:journeys, :b, :a)]))
+  expect tab.texts(css("[data-part=mobility] dd"))[3] == "10 points"
+  expect losses(tab) == ["If the 2 points at risk are lost as well: 8 points, the lower rate."]
+  tab.click("Dispute Using stairs")
+  expect tab.texts(css("[data-part=mobility] dd"))[3] == "9 points"
+  expect losses(tab) == ["If the 2 points at risk are lost as well: 7 points, no award."]
+  expect loss_reminders(tab) == []
+}
+
+test "one point at risk is spoken of as one, and a part with none says nothing" {
+  expect losses(example_at("Routes"))
+    == ["If the 1 point at risk is lost as well: 17 points, the higher rate."]
+}
+
+const mobility_loss = "Appealing could lose £30 a week for Getting around"
+
+test "an appeal that could lose the award says so" {
+  tab = case_at("Routes", case_with([(:walking, :d, :b), (:stairs, :a, :b)]))
+  expect losses(tab)
+    == ["If the 6 points at risk are lost as well: 4 points, no award.", mobility_loss]
+  expect loss_reminders(tab) == [mobility_loss]
+}
+
+test "the warning stays whatever is ticked, even if a dispute would save the award" {
+  tab = case_at("Routes", case_with([(:walking, :d, :c), (:stairs, :a, :c)]))
+  expect losses(tab)
+    == ["If the 3 points at risk are lost as well: 8 points, the lower rate.", mobility_loss]
+  expect loss_reminders(tab) == [mobility_loss]
+  tab.click(mobility_loss)
+  tab.click("Dispute Using stairs")
+  expect losses(tab)
+    == ["If the 3 points at risk are lost as well: 6 points, no award.", mobility_loss]
+  expect loss_reminders(tab) == [mobility_loss]
+}
+
+test "a part with no disputes is warned about once it would drop a rate" {
+  tab = case_at("Routes", case_with([(:eating, :e, :e), (:medicines, :e, :e), (:washing, :b, :a)]))
+  expect losses(tab) == ["If the 2 points at risk are lost as well: 16 points, the higher rate."]
+  expect loss_reminders(tab) == []
+
+  tab.visit("/?step=account&activity=medicines")
+  tab.click("Good days: Needs someone’s help to take medicines")
+  warning = "Appealing could lose £35 a week for Daily living"
+  expect losses(tab)
+    == ["If the 4 points at risk are lost as well: 14 points, the lower rate.", warning]
+  expect loss_reminders(tab) == [warning]
+}
+
+test "the warning waits for all of a part's points, but not for the rest of its account" {
+  var case = case_with([(:walking, :d, :b)])
+  case.change_entry(:stairs, entry => entry.account.bad_days = none)
+  tab = case_at("Routes", case)
+  expect losses(tab).has(mobility_loss) and loss_reminders(tab) == [mobility_loss]
+
+  case.change_entry(:stairs, entry => entry.awarded = none)
+  other = case_at("Routes", case)
+  expect losses(other) == [] and loss_reminders(other) == []
 }
