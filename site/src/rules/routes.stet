@@ -146,3 +146,23 @@ pub fn could_raise_award(case: Case, activity: Activity) -> Bool {
 
   Rate.all.any(rate => routes_to(case, activity.part, rate).any(route => route.has(activity)))
 }
+
+// Whether it could make the difference to some rate, once every point that's at risk was lost.
+pub fn could_protect_award(case: Case, activity: Activity) -> Bool {
+  spec part = activity.part
+  claim result == (scoring.is_scored(case, part) and any rate: Rate {
+    any won: ActivitySet {
+      won.is_within(scoring.disputed(case, part))
+        and scoring.rescored_at_worst(case, part, won) >= part.threshold(rate)
+        and scoring.rescored_at_worst(case, part, won.without(activity)) < part.threshold(rate)
+    }
+  })
+
+  disputed = scoring.disputed(case, activity.part)
+  scoring.is_scored(case, activity.part) and every_set().any(won => {
+    won.is_within(disputed) and Rate.all.any(rate => {
+      survives_losses(case, activity.part, rate, won)
+        and not survives_losses(case, activity.part, rate, won.without(activity))
+    })
+  })
+}

@@ -38,11 +38,9 @@ fn effect(case: Case, activity: Activity) -> Str {
   if scoring.gain(case, activity) == 0 { return "Agreed" }
   if not scoring.is_scored(case, activity.part) { return "Disputed" }
   if routes.could_raise_award(case, activity) { return "Could raise the award" }
-  if scoring.unsettled(case, activity.part).is_empty() {
-    "Can’t raise the award"
-  } else {
-    "Disputed"
-  }
+  if not scoring.unsettled(case, activity.part).is_empty() { return "Disputed" }
+  if routes.could_protect_award(case, activity) { return "Could protect the award" }
+  "Can’t raise the award"
 }
 
 pub view FindingsScreen() {

@@ -1,6 +1,6 @@
 import json
 import test_tabs { BrowserTab, css, open_tab }
-import ../helpers { blank_case, example_at }
+import ../helpers { blank_case, case_at, case_with, example_at }
 import ../rules/account { Account }
 import ../rules/case { Entry }
 import ../rules/evidence { Statement }
@@ -150,4 +150,33 @@ test "whatever the page rules out stays ruled out once the account is finished" 
   if said_to_agree {
     expect tab.count(css(".flags li"), showing: "A statement describes") == 0
   }
+}
+
+fn mobility_effects(case: Case) -> List<Text> {
+  copy case_at("Findings", case).texts(css(".effect"))[7..]
+}
+
+test "a dispute that makes up for points at risk could protect the award, ticked or not" {
+  var case = case_with([(:walking, :b, :c), (:stairs, :b, :c), (:journeys, :b, :a)])
+  left_out = each(Activity.walking, Activity.stairs, Activity.journeys)
+  case.change_entry(left_out, entry => entry.is_left_out = true)
+  expect mobility_effects(case) == ["Could raise the award", "Could protect the award", "At risk"]
+}
+
+test "a dispute protects the award only if it makes up enough" {
+  expect mobility_effects(case_with([(:walking, :d, :b), (:stairs, :a, :b)]))
+    == ["At risk", "Can’t raise the award", "Agreed"]
+  expect mobility_effects(case_with([(:walking, :d, :c), (:stairs, :a, :c)]))
+    == ["At risk", "Could protect the award", "Agreed"]
+}
+
+test "a dispute could protect the higher rate too" {
+  expect mobility_effects(case_with([(:walking, :e, :d), (:stairs, :a, :d), (:journeys, :b, :b)]))
+    == ["At risk", "Could protect the award", "Agreed"]
+}
+
+test "a dispute isn't said only to protect the award while it might yet raise it" {
+  var case = case_with([(:walking, :d, :c), (:stairs, :a, :c)])
+  case.change_entry(:journeys, entry => entry.account = Account {})
+  expect mobility_effects(case) == ["At risk", "Disputed", "Unfinished"]
 }
