@@ -1,7 +1,7 @@
 // Steps that many of the page's tests begin with.
 import json
-import time
 import test_tabs { BrowserTab, open_tab }
+import time
 import ./rules/account { Account }
 import ./rules/case { Case, Entry }
 import ./rules/scheme { Activity, Level }

@@ -94,11 +94,11 @@ view StatementRow(statement: Statement, heading: Str, on.correct) {
   </figure>
 }
 
-table Tag       | label: Str            | tone: Literal {
-  backs         | "Backs the account"   | "success"
+table Tag       | label: Str                 | tone: Literal {
+  backs         | "Backs the account"        | "success"
   omits_risk    | "Doesn’t mention the risk" | "warning"
-  contradiction | "Contradiction"       | "danger"
-  outside       | "Never in the appeal" | ""
+  contradiction | "Contradiction"            | "danger"
+  outside       | "Never in the appeal"      | ""
 }
 
 fn tags(case: Case, statement: Statement) -> List<Tag> {

@@ -71,7 +71,8 @@ fn quotes_for(case: Case, activity: Activity) -> List<Quote> {
   }
 
   claim result.map(quote => quote.statement) == backing(case, activity)
-  claim result.any(quote => quote.is_evidence_for(case.entry(activity).account)) == support.is_supported(case, activity)
+  claim result.any(quote => quote.is_evidence_for(case.entry(activity).account))
+    == support.is_supported(case, activity)
 
   var quotes = List<Quote>()
   for statement in case.evidence.statements {

@@ -35,7 +35,9 @@ pub fn reminders(case: Case, today: time.Date?) -> List<Reminder> {
   }
 
   claim every reminder in result {
-    if reminder is :could_lose(part, pounds) { pounds > 0 and pounds == scoring.pay_at_risk(case, part) }
+    if reminder is :could_lose(part, pounds) {
+      pounds > 0 and pounds == scoring.pay_at_risk(case, part)
+    }
   }
 
   var found = List<Reminder>()

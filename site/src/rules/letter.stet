@@ -22,7 +22,9 @@ pub type Block =
   | signature
 
 const no_evidence = "No supporting evidence. This ground rests on my own account alone."
-const no_evidence_of_risk = "No supporting evidence of the risk of harm. That rests on my own account alone."
+
+const no_evidence_of_risk =
+  "No supporting evidence of the risk of harm. That rests on my own account alone."
 
 pub fn letter(case: Case) -> List<Block> {
   claim lines(result) == letter_spec.whole(case, appeal.grounds(case))
@@ -166,7 +168,11 @@ fn argue(ground: Ground) -> List<Block> {
 
 // A document that's quoted falls short of supporting its ground only by omitting the risk.
 fn mark(ground: Ground) -> Str {
-  if ground.quotes.any(quote => quote.exhibit is not none) { no_evidence_of_risk } else { no_evidence }
+  if ground.quotes.any(quote => quote.exhibit is not none) {
+    no_evidence_of_risk
+  } else {
+    no_evidence
+  }
 }
 
 fn finding(activity: Activity, level: Level) -> Text {

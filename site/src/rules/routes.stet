@@ -150,13 +150,14 @@ pub fn could_raise_award(case: Case, activity: Activity) -> Bool {
 // Whether it could make the difference to some rate, once every point that's at risk was lost.
 pub fn could_protect_award(case: Case, activity: Activity) -> Bool {
   spec part = activity.part
-  claim result == (scoring.is_scored(case, part) and any rate: Rate {
-    any won: ActivitySet {
-      won.is_within(scoring.disputed(case, part))
-        and scoring.rescored_at_worst(case, part, won) >= part.threshold(rate)
-        and scoring.rescored_at_worst(case, part, won.without(activity)) < part.threshold(rate)
-    }
-  })
+  claim result
+    == (scoring.is_scored(case, part) and any rate: Rate {
+      any won: ActivitySet {
+        won.is_within(scoring.disputed(case, part))
+          and scoring.rescored_at_worst(case, part, won) >= part.threshold(rate)
+          and scoring.rescored_at_worst(case, part, won.without(activity)) < part.threshold(rate)
+      }
+    })
 
   disputed = scoring.disputed(case, activity.part)
   scoring.is_scored(case, activity.part) and every_set().any(won => {

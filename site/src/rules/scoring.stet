@@ -109,13 +109,18 @@ pub fn total_at_worst(case: Case, part: Part, won: ActivitySet) -> Int {
 // The pounds a week that would go if no dispute were won, and every point at risk were lost.
 pub fn pay_at_risk(case: Case, part: Part) -> Int {
   spec paid_now = paid_for(part, rescored(case, part, no_activities))
-  claim result == if is_scored(case, part) {
-    paid_now - paid_for(part, rescored_at_worst(case, part, no_activities))
-  } else { 0 }
+  claim result
+    == if is_scored(case, part) {
+      paid_now - paid_for(part, rescored_at_worst(case, part, no_activities))
+    } else {
+      0
+    }
 
   // Whichever disputes are won, nobody loses more than they were told that they could.
   claim if is_scored(case, part) {
-    every won: ActivitySet { paid_for(part, rescored_at_worst(case, part, won)) >= paid_now - result }
+    every won: ActivitySet {
+      paid_for(part, rescored_at_worst(case, part, won)) >= paid_now - result
+    }
   }
 
   if not is_scored(case, part) { return 0 }
