@@ -78,6 +78,12 @@ pub spec fn Account.has_enough_bad_days(self) -> Bool {
   @bad_days is some(4..=7) or (@is_risky and @bad_days is some(2 | 3))
 }
 
+pub fn Account.counts_bad_days(self) -> Bool {
+  claim result == @has_enough_bad_days()
+
+  (@bad_days else 0) >= if @is_risky { risky_days } else { most_days }
+}
+
 pub fn Account.applies(self, level: Level) -> Bool {
   claim result
     == ((@bad_day == level and @has_enough_bad_days())

@@ -35,9 +35,20 @@ pub fn flags_for(case: Case, activity: Activity) -> List<Flag> {
 }
 
 pub fn check_statement(case: Case, statement: Statement) -> Contradiction? {
+  // The assessor contradicts the decision just by recording more than it gave, on days that count.
+  spec entry = case.entry(statement.activity)
+  claim if statement.source == :assessor {
+    (result is not none)
+      == (entry.awarded is some(awarded)
+        and Int(statement.level) > Int(awarded)
+        and (statement.when != :bad_days or entry.account.has_enough_bad_days()))
+  }
+
   answer = try checked_against(case, statement)
   if statement.source == :assessor {
-    is_more = statement.when != :bad_days and statement.level.is_above(answer)
+    account = case.entry(statement.activity).account
+    covers_the_days = statement.when != :bad_days or account.counts_bad_days()
+    is_more = covers_the_days and statement.level.is_above(answer)
     return if is_more { :assessor_saw_more(statement, answer) } else { none }
   }
 
@@ -53,11 +64,11 @@ pub fn count_unchecked(case: Case) -> Int {
 // The assessor is expected to disagree with the claimant, so is checked against the decision.
 fn checked_against(case: Case, statement: Statement) -> Level? {
   entry = case.entry(statement.activity)
-  if statement.source == :assessor {
-    entry.awarded
-  } else {
-    told_for(entry.account, statement.when)
-  }
+  if statement.source != :assessor { return told_for(entry.account, statement.when) }
+
+  awarded = try entry.awarded
+  turns_on_bad_days = statement.when == :bad_days and statement.level.is_above(awarded)
+  if turns_on_bad_days and entry.account.bad_days is none { none } else { awarded }
 }
 
 // If the week has only one kind of day, every statement is compared with that.

@@ -37,7 +37,7 @@ test "a statement about good days contradicts an account that has none" {
 test "the assessor contradicts the decision only by recording more than it awarded" {
   case = cooking(Account { bad_days: 5, good_day: :b, bad_day: :d })
   expect check_statement(case, says(:b, :most_days, source: :assessor)) is none
-  expect check_statement(case, says(:d, :bad_days, source: :assessor)) is none
+  expect check_statement(case, says(:b, :bad_days, source: :assessor)) is none
   expect check_statement(case, says(:c, :most_days, source: :assessor))
     is some(:assessor_saw_more(_, :b))
 }
@@ -103,4 +103,27 @@ test "two activities are compared by what most of the week is like" {
   }
 
   expect all_flags(case).size == if dressing == 4 and washing == 3 { 1 } else { 0 }
+}
+
+// The numbers of bad days at which the assessor's (d) on bad days contradicts a decision of (b).
+fn assessor_counts_on(is_risky: Bool) -> List<Int> {
+  [0, 1, 2, 3, 4, 5, 6, 7].filter(bad_days => {
+    case = cooking(Account { bad_days, good_day: :b, bad_day: :d, is_risky })
+    check_statement(case, says(:d, :bad_days, source: :assessor)) is some(:assessor_saw_more(_, :b))
+  })
+}
+
+test "what the assessor recorded of bad days counts from 4 of them, or from 2 with a risk" {
+  expect assessor_counts_on(false) == [4, 5, 6, 7]
+  expect assessor_counts_on(true) == [2, 3, 4, 5, 6, 7]
+}
+
+test "the assessor waits for the number of bad days only where it decides the matter" {
+  (level, when, unchecked) =
+    each((Level.d, When.bad_days, 1), (Level.b, When.bad_days, 0), (Level.d, When.most_days, 0))
+  var case = cooking(Account {})
+  case.evidence.put_statement(says(level, when, source: :assessor))
+  expect count_unchecked(case) == unchecked
+  case.change_entry(:cooking, entry => entry.account.bad_days = 0)
+  expect count_unchecked(case) == 0
 }

@@ -99,17 +99,18 @@ test "an answer about a kind of day that the week doesn't have is never stated" 
 test "there's no letter without a ground" { expect letter(Case {}).is_empty() }
 
 test "nothing that the assessor or the adviser says changes the letter" (
-  notes: List<(Activity, Level, Bool, Text)>,
+  notes: List<(Activity, Level, When, Bool, Bool, Text)>,
 ) {
   var case = example_case()
-  for i, (activity, level, is_assessor, words) in notes {
+  for i, (activity, level, when, tells_of_risk, is_assessor, words) in notes {
     case.evidence.put_statement(Statement {
       id: 100 + i,
       activity,
       source: if is_assessor { :assessor } else { :adviser },
       words,
       level,
-      when: :most_days,
+      when,
+      tells_of_risk,
     })
   }
 
@@ -153,7 +154,14 @@ data Answers {
   tick: u8,
 }
 
-data Said { activity: Activity, source: u8, level: Level, when: When, is_blank: Bool, tells_of_risk: Bool }
+data Said {
+  activity: Activity,
+  source: u8,
+  level: Level,
+  when: When,
+  is_blank: Bool,
+  tells_of_risk: Bool,
+}
 
 // Every part is scored and the awards are low, since a plain generated Case seldom has a ground.
 fn busy_case(answers: [Answers; 10], statements: [Said]) -> Case {
@@ -258,7 +266,9 @@ test "each ground quotes and is marked as the README's rules say" (
     needs_risk = account.bad_days is some(2 | 3) and claimed != account.good_day
     expect ground.contains("[No supporting evidence.") == from_documents.is_empty()
     expect ground.contains("[No supporting evidence of the risk of harm.")
-      == (needs_risk and not from_documents.is_empty() and from_documents.all(it => it.when == :bad_days and not it.tells_of_risk))
+      == (needs_risk
+        and not from_documents.is_empty()
+        and from_documents.all(it => it.when == :bad_days and not it.tells_of_risk))
     expect ground.contains("bad day")
       == (account.bad_days != 0 and (account.bad_days != 7 or account.is_risky))
   }

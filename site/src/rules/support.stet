@@ -1,5 +1,5 @@
 // Decides which statements an appeal may quote, and whether a dispute has evidence behind it.
-import ./account { Account, most_days, risky_days }
+import ./account { Account }
 import ./activity_set { ActivitySet }
 import ./blanks { shows_nothing }
 import ./case { Case }
@@ -17,8 +17,7 @@ pub fn backs(statement: Statement, account: Account) -> Bool {
   claim if statement.when != :bad_days and account.counted() == statement.level { result }
 
   claimed = account.counted() else return false
-  days_needed = if account.is_risky { risky_days } else { most_days }
-  covers_the_days = statement.when != :bad_days or (account.bad_days else 0) >= days_needed
+  covers_the_days = statement.when != :bad_days or account.counts_bad_days()
   covers_the_days and not claimed.is_above(statement.level)
 }
 

@@ -1,7 +1,7 @@
 import json
 import test_tabs { BrowserTab, css, open_tab }
 import ../helpers { blank_case, case_at, case_with, example_at }
-import ../rules/account { Account }
+import ../rules/account { Account, Days }
 import ../rules/case { Entry }
 import ../rules/evidence { Statement }
 
@@ -179,4 +179,39 @@ test "a dispute isn't said only to protect the award while it might yet raise it
   var case = case_with([(:walking, :d, :c), (:stairs, :a, :c)])
   case.change_entry(:journeys, entry => entry.account = Account {})
   expect mobility_effects(case) == ["At risk", "Disputed", "Unfinished"]
+}
+
+test "the assessor on bad days is a contradiction once they count, and is never in the letter" {
+  saw_more = "The assessor recorded more than the decision gave"
+  no_conflict = "Nothing that’s been entered so far conflicts with anything else."
+  unchecked = "1 statement can’t be checked until more of the account or the decision is entered."
+  weeks: List<(Days?, Bool, Str)> = [
+    (4, false, saw_more),
+    (2, true, saw_more),
+    (3, false, no_conflict),
+    (1, true, no_conflict),
+    (none, true, unchecked),
+  ]
+  (bad_days, is_risky, said) = each(weeks)
+  var case = case_with([(:walking, :a, :b)])
+  case.entries[:cooking] = Entry {
+    awarded: :b,
+    account: Account { bad_days, good_day: :b, bad_day: :d, is_risky },
+  }
+
+  without_assessor = case_at("Appeal", case).texts(css(".letter"))
+  case.evidence.put_statement(Statement {
+    id: 1,
+    activity: :cooking,
+    source: :assessor,
+    words: "Needs help in a flare.",
+    level: :d,
+    when: :bad_days,
+    tells_of_risk: true,
+  })
+
+  tab = case_at("Findings", case)
+  expect tab.texts(css(".flags strong, main > p")) == [said]
+  tab.click("Appeal")
+  expect without_assessor.size == 1 and tab.texts(css(".letter")) == without_assessor
 }
