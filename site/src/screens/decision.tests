@@ -86,3 +86,14 @@ test "a page that's been left open shows what it would after a reload, in any ti
 
   expect tab.has_text(css(".deadline"), "was due by 2 March 2027")
 }
+
+test "scoring the rest 0 leaves every document and statement" {
+  tab = example_at("Evidence")
+  evidence = tab.texts(css(".exhibit, blockquote"))
+  tab.click("Decision")
+  tab.click("Clear Getting around")
+  tab.click("The rest scored 0 in Getting around")
+  tab.click("Evidence")
+  expect (tab.count(css(".exhibit")), tab.count(css("blockquote"))) == (3, 12)
+  expect tab.texts(css(".exhibit, blockquote")) == evidence
+}
