@@ -20,7 +20,9 @@ import ./steps { NextStep, Step, StepLinks }
 
 const config = site.Config { base: "./" }
 
-// A case is never erased without a yes.
+// A case, a document or a statement is never lost without a yes. desk.save is proved to lose none.
+claim never uses Storage.set except [desk.save, desk.remove, desk.erase]
+claim before desk.remove(_, _) { dialog.confirm returned true }
 claim before desk.erase(_) { dialog.confirm returned true }
 claim before evidence_rules.Evidence.remove_statement(_, _) { dialog.confirm returned true }
 claim before evidence_rules.Evidence.remove_document(_, _) { dialog.confirm returned true }

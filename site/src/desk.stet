@@ -4,6 +4,7 @@ import storage
 import ./rules/account { Account }
 import ./rules/activity_set { ActivitySet }
 import ./rules/case { Case }
+import ./rules/removal { Removal, loses_only }
 import ./rules/scheme { Activity, Level, Part }
 import ./rules/scoring
 
@@ -20,9 +21,21 @@ pub live is_unreadable = @store.is_unreadable
 
 pub fn new_id() -> Int { Random.below(1 << 50) }
 
+// Every change but a removal is saved here, and app.stet claims that there's no other way.
+fn save<E>(make_change: pure fn(edit Saved) fails E) fails E {
+  @store.change(saved => saved.apply(make_change))
+}
+
+fn Saved.apply<E>(edit self, make_change: pure fn(edit Saved) fails E) fails E {
+  // No evidence is lost. That's proved of each change that the page makes, including any new one.
+  claim loses_only(none, (old self).case, @case)
+
+  make_change(edit self)
+}
+
 pub fn open(case: Case) {
   fresh = Saved { case, opening: new_id() }
-  @store.change(saved => saved.open(fresh))
+  save(saved => saved.open(fresh))
 }
 
 // A case that's already open, perhaps from another tab, is never replaced.
@@ -32,9 +45,26 @@ fn Saved.open(edit self, fresh: Saved) {
   if @case is none { self = fresh }
 }
 
+// `opening` is the one that was shown when the adviser was asked.
+pub fn remove(opening: Int, removal: Removal) {
+  @store.change(saved => saved.remove(opening, removal))
+}
+
+fn Saved.remove(edit self, opening: Int, removal: Removal) {
+  claim loses_only(removal, (old self).case, @case)
+  claim if (old self).opening != opening { identical(self, old self) }
+
+  if @opening != opening { return }
+  match removal {
+    :statement(id) => if edit @case is some(case) { case.evidence.remove_statement(id) }
+    :document(id) => if edit @case is some(case) { case.evidence.remove_document(id) }
+    :whole_case => self = Saved {}
+  }
+}
+
 // The slot keeps spare copies of text that it couldn't read, and those are just as private.
 pub fn erase(erased_opening: Int) {
-  @store.change(saved => if saved.opening == erased_opening { saved = Saved {} })
+  remove(erased_opening, :whole_case)
   _ = Storage.set(:local, "appeal.unread", none)
   _ = Storage.set(:local, "appeal.replaced", none)
 }
@@ -42,7 +72,7 @@ pub fn erase(erased_opening: Int) {
 // The change is dropped if another tab has just put a different case in this one's place.
 pub fn change<E>(make_change: pure fn(edit Case) fails E) fails E {
   shown = @opening
-  @store.change(saved => {
+  save(saved => {
     if saved.opening == shown and edit saved.case is some(case) { make_change(edit case) }
   })
 }

@@ -20,9 +20,7 @@ action ask_to_remove(statement: Statement) {
     accept: "Remove",
     is_destructive: true,
   )
-  if is_sure and desk.opening == opening {
-    desk.change(case => case.evidence.remove_statement(statement.id))
-  }
+  if is_sure { desk.remove(opening, :statement(statement.id)) }
 }
 
 // The question quotes the statement, so it goes when its case does.

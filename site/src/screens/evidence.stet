@@ -30,9 +30,7 @@ action ask_to_remove(document: Document) {
     accept: "Remove",
     is_destructive: true,
   )
-  if is_sure and desk.opening == opening {
-    desk.change(case => case.evidence.remove_document(document.id))
-  }
+  if is_sure { desk.remove(opening, :document(document.id)) }
 }
 
 // The question names the document, so it goes when its case does.
