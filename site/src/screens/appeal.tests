@@ -315,28 +315,16 @@ const zones: List<(Text, Int)> = [
   ("Europe/London", 0), ("Pacific/Honolulu", -600), ("Asia/Kathmandu", 345),
 ]
 
-type Zone = Int where 0 <= it < 3
-type Hour = Int where 0 <= it < 24
-
-test "an open page gives the all-clear just from the day of the decision to the thirtieth after" (
-  zone: Zone,
-  hour: Hour,
-  is_near_deadline: Bool,
-) with Clock = clock_at("2027-01-09T00:02:00Z") {
+test "an open page gives the all-clear just from the day of the decision to the thirtieth after"
+    with Clock = clock_at("2027-01-09T00:02:00Z") {
   set_time_limit(120s)
-  (name, minutes_ahead) = zones[zone]
-  decided_on = (if is_near_deadline {
-    time.Date.of(2026, 12, 10)
-  } else {
-    time.Date.of(2027, 1, 10)
-  }) else panic("no such date")
-
+  (name, minutes_ahead) = each(zones)
+  decided_on = time.Date.parse(each("2026-12-10", "2027-01-10")) else panic("that isn't a date")
   tab = open_blank_tab()
   tab.set_time_zone(name)
   tab.visit("/?step=appeal")
   tab.store(:local, "appeal", "\{\"case\":{json.encode(Case { ..case_with([]), decided_on })}}")
-  wait(1h * hour)
-  for _ in 0..3 {
+  for _ in 0..42 {
     age = time.days_between(decided_on, time.date(Clock.now() + 1m * minutes_ahead))
     expect checks(tab) == [
       match age {
@@ -345,7 +333,7 @@ test "an open page gives the all-clear just from the day of the decision to the 
         else => "The date of decision is in the future"
       },
     ]
-    wait(9h)
+    wait(1h)
   }
 }
 
