@@ -263,7 +263,7 @@ test "each ground quotes and is marked as the README's rules say" (
     expect ground.lines().filter(line => line.starts_with("    “")).map(line => copy line)
       == quoted.map(it => "    “{it.words}”")
     from_documents = quoted.filter(it => it.source != :claimant)
-    needs_risk = account.bad_days is some(2 | 3) and claimed != account.good_day
+    needs_risk = account.bad_days is some(2 | 3) and account.is_risky
     expect ground.contains("[No supporting evidence.") == from_documents.is_empty()
     expect ground.contains("[No supporting evidence of the risk of harm.")
       == (needs_risk

@@ -1,7 +1,6 @@
 // What the letter has to say about a case, word for word. letter.stet is proved to write just this.
 // Nothing here runs, and it mustn't share that file's code, or one slip would change both.
 import unicode
-import ./account { Account }
 import ./activity_set { ActivitySet, no_activities }
 import ./appeal { Ground, Quote }
 import ./blanks { shows_nothing }
@@ -142,9 +141,9 @@ spec fn risk_mark() -> Line {
 
 spec fn is_mark(line: Line) -> Bool { line == plain_mark() or line == risk_mark() }
 
-// The risk's mark is for a ground that quotes a document, and wouldn't count without the risk.
+// The risk's mark is for a ground that quotes a document, and whose bad days count only by a risk.
 spec fn mark(ground: Ground) -> Line {
-  needs_risk = Account { ..ground.account, is_risky: false }.counted() != ground.claimed
+  needs_risk = ground.account.is_risky and ground.account.bad_days is some(2 | 3)
   quotes_a_document = any quote in ground.quotes { quote.exhibit is not none }
   if needs_risk and quotes_a_document { risk_mark() } else { plain_mark() }
 }

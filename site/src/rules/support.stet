@@ -1,5 +1,5 @@
 // Decides which statements an appeal may quote, and whether a dispute has evidence behind it.
-import ./account { Account }
+import ./account { Account, most_days }
 import ./activity_set { ActivitySet }
 import ./blanks { shows_nothing }
 import ./case { Case }
@@ -38,15 +38,17 @@ pub fn is_quotable(case: Case, statement: Statement) -> Bool {
     and backs(statement, case.entry(statement.activity).account)
 }
 
-// Whether a statement is about bad days that decide the description only by their risk, and doesn't
-// tell of that risk. It's still quoted, but isn't supporting evidence.
+// Whether a statement is about bad days that count only because of their risk, and doesn't tell of
+// that risk. It's still quoted if it backs the account, but isn't supporting evidence.
 pub fn omits_the_risk(statement: Statement, account: Account) -> Bool {
   claim result
     == (statement.when == :bad_days
       and not statement.tells_of_risk
-      and account.counted() != Account { ..account, is_risky: false }.counted())
+      and account.is_risky
+      and account.bad_days is some(2 | 3))
 
-  account.rests_on_risk() and statement.when == :bad_days and not statement.tells_of_risk
+  needs_risk = account.counts_bad_days() and (account.bad_days else 0) < most_days
+  needs_risk and statement.when == :bad_days and not statement.tells_of_risk
 }
 
 // The claimant's own words are quoted, but only a document is supporting evidence.
@@ -64,10 +66,10 @@ pub fn is_supported(case: Case, activity: Activity) -> Bool {
       }
   }
 
-  // Nor on a risk of harm that no document speaks of. Either the description would count with no
-  // risk, or a document tells of the risk, or one finds the difficulty beyond the bad days.
+  // Nor on a risk of harm that no document speaks of. Either there are 4 bad days, or a document
+  // tells of the risk, or one finds the difficulty beyond the bad days.
   spec account = case.entry(activity).account
-  claim if result and account.counted() != Account { ..account, is_risky: false }.counted() {
+  claim if result and account.bad_days is not some(4..=7) {
     any statement in case.evidence.statements {
       statement.activity == activity
         and statement.source is :document(_)

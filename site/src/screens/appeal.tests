@@ -230,19 +230,42 @@ test "ticking the statement backs the ground, and takes the mark away" {
 
 fn marks(case: Case) -> List<Text> { case_at("Appeal", case).texts(css(".marked")) }
 
-test "a statement needs no tick if the description or the statement goes beyond the risky days" {
+test "a statement needs no tick if there are 4 bad days, or it goes beyond the bad days" {
   var case = risky_washing()
   diary = copy case.evidence.statements[0]
   case.change_entry(:washing, entry => entry.account.bad_days = 4)
   expect marks(case) == []
 
   case = risky_washing()
-  case.change_entry(:washing, entry => entry.account.good_day = :e)
-  expect marks(case) == []
-
-  case = risky_washing()
   case.evidence.put_statement(Statement { ..diary, when: each(When.most_days, When.good_days) })
   expect marks(case) == []
+}
+
+test "a statement about 2 risky bad days needs its tick, even if the good days are as hard" {
+  var case = risky_washing()
+  case.change_entry(:washing, entry => (entry.account.good_day, entry.account.bad_day) = (:d, :d))
+  case.evidence.put_statement(Statement { ..case.evidence.statements[0], level: :d })
+  tab = case_at("Findings", case)
+  expect tab.texts(css("td .badge")) == ["No evidence"]
+  tab.click("Appeal")
+  expect tab.texts(css(".letter :is(blockquote > *, .marked)"))
+    == ["“I washed her twice this week.”", "E1, Diary", risk_mark]
+  tab.click("Evidence")
+  expect tab.texts(css(".statement .badge")) == ["Doesn’t mention the risk"]
+
+  if each(true, false) {
+    tab.click("Correct “I washed her twice this week.”")
+    tab.click("Says that trying alone would risk harm")
+    tab.click("Save statement")
+  } else {
+    tab.visit("/?step=account&activity=washing")
+    tab.click("4 bad days")
+  }
+
+  tab.click("Findings")
+  expect tab.texts(css("td .badge")) == ["Backed"]
+  tab.click("Appeal")
+  expect tab.texts(css(".letter :is(cite, .marked)")) == ["E1, Diary"]
 }
 
 test "a tick counts only on a document's statement that fits the ground" {
