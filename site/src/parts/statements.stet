@@ -6,9 +6,14 @@ import ../rules/blanks { shows_nothing }
 import ../rules/case { Case }
 import ../rules/contradictions { check_statement }
 import ../rules/evidence { Source, Statement, is_from_claimant }
-import ../rules/scheme { Activity }
+import ../rules/fallbacks
+import ../rules/scheme { Activity, Level }
 import ../rules/support
 import ./statement_form { Draft, source_name }
+
+// Finding a fallback reads every statement, so it's done once for all the rows.
+live fallback_levels =
+  Map.of(Activity.all, activity => (activity, fallbacks.fallback_for(desk.case, activity)))
 
 action ask_to_remove(statement: Statement) {
   skip if running
@@ -71,7 +76,9 @@ view StatementRow(statement: Statement, heading: Str, on.correct) {
       </strong>
       <span>"Fits ({statement.level.name}) on {statement.when.phrase}"</span>
       if statement.tells_of_risk { <span>"Says that trying alone would risk harm"</span> }
-      for tag in tags(desk.case, statement) { <span class="badge {tag.tone}">{tag.label}</span> }
+      for tag in tags(desk.case, statement, @fallback_levels[statement.activity]) {
+        <span class="badge {tag.tone}">{tag.label}</span>
+      }
     </figcaption>
     <div class="buttons">
       <button
@@ -94,17 +101,20 @@ view StatementRow(statement: Statement, heading: Str, on.correct) {
 
 table Tag       | label: Str                 | tone: Literal {
   backs         | "Backs the account"        | "success"
+  fallback      | "Backs a fallback"         | "warning"
   omits_risk    | "Doesn’t mention the risk" | "warning"
   contradiction | "Contradiction"            | "danger"
   outside       | "Never in the appeal"      | ""
 }
 
-fn tags(case: Case, statement: Statement) -> List<Tag> {
+fn tags(case: Case, statement: Statement, fallback: Level?) -> List<Tag> {
   is_quotable = support.is_quotable(case, statement)
   omits_risk = statement.source is :document(_)
     and support.omits_the_risk(statement, case.entry(statement.activity).account)
   Tag.all.filter(tag => match tag {
     :backs => is_quotable and not omits_risk
+    :fallback =>
+      fallback is some(level) and fallbacks.fits(case, statement, statement.activity, level)
     :omits_risk => is_quotable and omits_risk
     :contradiction => check_statement(case, statement) is not none
     :outside => not is_from_claimant(statement.source)

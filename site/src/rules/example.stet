@@ -130,9 +130,9 @@ fn example_statements() -> List<Statement> {
     said(
       :stairs,
       :document(report),
-      :b,
+      :c,
       :most_days,
-      "Usually manages the stairs with the rail.",
+      "Usually manages the stairs with the rail, resting halfway.",
       page: "2",
     ),
   ]

@@ -51,8 +51,36 @@ pub fn omits_the_risk(statement: Statement, account: Account) -> Bool {
   needs_risk and statement.when == :bad_days and not statement.tells_of_risk
 }
 
+// Whether a statement is evidence for the description that it fits, whatever the account claims.
+pub fn is_evidence(case: Case, statement: Statement) -> Bool {
+  spec week = case.entry(statement.activity).account
+  claim result
+    == (statement.source is :document(id)
+      and (every document in case.evidence.documents {
+        document.id != id or not shows_nothing(document.title)
+      })
+      and not shows_nothing(statement.words)
+      and (statement.when is :good_days | :most_days
+        or week.bad_days is some(4..=7)
+        or (week.bad_days is some(2 | 3) and week.is_risky and statement.tells_of_risk)))
+
+  account = case.entry(statement.activity).account
+  statement.source is :document(_)
+    and case.evidence.is_citable(statement)
+    and (statement.when != :bad_days or account.counts_bad_days())
+    and not omits_the_risk(statement, account)
+}
+
 // The claimant's own words are quoted, but only a document is supporting evidence.
 pub fn is_supported(case: Case, activity: Activity) -> Bool {
+  claim result
+    == (case.entry(activity).account.counted() is some(claimed)
+      and any statement in case.evidence.statements {
+        statement.activity == activity
+          and is_evidence(case, statement)
+          and Int(statement.level) >= Int(claimed)
+      })
+
   // A ground never passes as supported unless a document describes at least what it claims.
   claim if result {
     case.entry(activity).account.counted() is some(claimed)

@@ -6,6 +6,7 @@ import ../parts/flags { Flags }
 import ../rules/case { Case }
 import ../rules/contradictions
 import ../rules/descriptions { describe }
+import ../rules/fallbacks
 import ../rules/routes
 import ../rules/scheme { Activity, Level }
 import ../rules/scoring
@@ -24,6 +25,8 @@ fn row_for(case: Case, activity: Activity) -> Row {
       ""
     } else if support.is_supported(case, activity) {
       "Backed"
+    } else if fallbacks.fallback_for(case, activity) is some(level) {
+      "Backs only ({level.name})"
     } else {
       "No evidence"
     },

@@ -13,7 +13,7 @@ test "the table sets the decision beside the account" {
   expect tab.texts(css("td:nth-child(3) b")) == ["5", "2", "4", "4", "2", "0", "0", "6", "4", "0"]
   expect tab.texts(css("td:nth-child(4) b")) == ["+3", "+2", "+2", "+4", "+1", "−1", "+3", "+3"]
   expect tab.texts(css("td .badge"))
-    == ["Backed", "No evidence", "Backed", "Backed", "No evidence", "Backed", "No evidence"]
+    == ["Backed", "No evidence", "Backed", "Backed", "No evidence", "Backed", "Backs only (c)"]
   expect tab.texts(css(".effect"))[4..8]
     == ["Could raise the award", "Agreed", "At risk", "Could raise the award"]
 }
@@ -32,7 +32,7 @@ test "each contradiction is explained, and links to its activity" {
   expect tab.texts(css(".flags .detail")) == [
     "The assessor: “Was seen to use a button hook to fasten her coat.” That fits (b) on most days, but the decision found (a) “Can dress and undress unaided”.",
     "A tribunal can look at the whole award, and could take away 1 point.",
-    "E3, Home visit report: “Usually manages the stairs with the rail.” That fits (b) on most days, but the account has (d) “Needs someone’s help on stairs”.",
+    "E3, Home visit report: “Usually manages the stairs with the rail, resting halfway.” That fits (c) on most days, but the account has (d) “Needs someone’s help on stairs”.",
   ]
   tab.click(css(".flags a", text: "Using stairs"))
   expect tab.texts(css("h2")) == ["Using stairs"]
