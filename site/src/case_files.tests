@@ -158,6 +158,14 @@ test "a file from before the tick box opens, with no statement ticked" {
   expect not tab.is_checked("Says that trying alone would risk harm")
 }
 
+test "a file from before fallbacks opens, with none ticked" {
+  tab = open_tab("/")
+  case = saved_case("Note", "Stops.").replace(`"level":"d"`, `"level":"c"`)
+  choose_file(tab, "\{\"appeal_case\":{case}}".bytes)
+  tab.click("Routes")
+  expect not tab.is_checked("Also argue Walking (c), +6")
+}
+
 test "a file with a blank title or blank words is refused" {
   (title, words) = each(blanks)
   tab = open_tab("/")

@@ -105,6 +105,10 @@ pub fn set_argued(activity: Activity, is_argued: Bool) {
   change(case => case.change_entry(activity, entry => entry.is_left_out = not is_argued))
 }
 
+pub fn tick_fallback(activity: Activity, is_ticked: Bool) {
+  change(case => case.change_entry(activity, entry => entry.is_fallback_ticked = is_ticked))
+}
+
 // Only today's disputes are left out, so one that arises later isn't silently dropped.
 pub fn argue_only(part: Part, kept: ActivitySet) {
   change(

@@ -1,5 +1,5 @@
 // Follows a fallback through every screen that it touches.
-import test_tabs { BrowserTab, css }
+import test_tabs { BrowserTab, css, open_tab }
 import ./helpers { case_at, case_with, example_at }
 import ./rules/account { Account }
 import ./rules/case { Case }
@@ -94,4 +94,121 @@ fn tick_risk(tab: BrowserTab, words: Str) {
   tab.click("Correct “{words}”")
   tab.click("Says that trying alone would risk harm")
   tab.click("Save statement")
+}
+
+fn correct(tab: BrowserTab, words: Str, description: Str) {
+  go(tab, "Evidence")
+  tab.click("Correct “{words}”")
+  tab.type("Description that it fits", description)
+  tab.click("Save statement")
+}
+
+fn argue(tab: BrowserTab, box: Str) {
+  go(tab, "Routes")
+  tab.click("Also argue {box}")
+}
+
+// The totals on the documents alone, and the boxes that are offered with them.
+fn on_documents(tab: BrowserTab) -> List<Text> {
+  read(tab, "Routes", ".on-documents :is(p, label)")
+}
+
+const cooking_box = "Also argue Cooking (d), +3"
+
+test "a fallback counts on the documents alone once it's ticked, and changes no other total" {
+  tab = case_at("Routes", cannot_cook())
+  others = read(tab, "Routes", "dd, .bar, h3, li strong")
+  expect on_documents(tab) == ["On the documents alone: 8 points, no award.", cooking_box]
+  expect not tab.is_checked(cooking_box)
+  tab.click(cooking_box)
+  expect on_documents(tab) == ["On the documents alone: 11 points, the lower rate.", cooking_box]
+  expect read(tab, "Routes", "dd, .bar, h3, li strong") == others
+  expect findings(tab) == ["Backs only (d)"]
+
+  argue(tab, "Cooking (d), +3")
+  expect on_documents(tab) == ["On the documents alone: 8 points, no award.", cooking_box]
+}
+
+test "choosing disputes leaves a fallback's tick alone" {
+  tab = case_at("Routes", cannot_cook())
+  is_ticked = each(false, true)
+  if is_ticked { tab.click(cooking_box) }
+  before = on_documents(tab)
+  tab.click("Dispute Cooking")
+  expect on_documents(tab) == []
+  tab.click(each("Tick all in Daily living", "Argue only Cooking, for the lower rate"))
+  expect on_documents(tab) == before and tab.is_checked(cooking_box) == is_ticked
+}
+
+test "a fallback's tick outlasts clearing the points or the account" {
+  tab = case_at("Routes", cannot_cook())
+  tab.click(cooking_box)
+  go(tab, "Decision")
+  tab.click("Clear Daily living")
+  for points in ["Cooking, 2 points", "Washing, 2 points", "Dressing, 4 points"] {
+    tab.click(points)
+  }
+
+  tab.click("The rest scored 0 in Daily living")
+  go(tab, "Account")
+  tab.click("Clear answers")
+  expect on_documents(tab) == []
+  go(tab, "Account")
+  tab.click("0 bad days")
+  tab.click("Good days: Cannot cook at all")
+  expect on_documents(tab) == ["On the documents alone: 11 points, the lower rate.", cooking_box]
+}
+
+test "two tabs can each tick a fallback" {
+  case = with_diary(case_with([(:cooking, :a, :e), (:eating, :a, :e)]), [
+    said(:cooking, :d, helped),
+    said(:eating, :d, "I cut up her food."),
+  ])
+  tab = case_at("Routes", case)
+  other = open_tab("/?step=routes")
+  tab.click("Also argue Cooking (d), +5")
+  other.click("Also argue Eating and drinking (d), +6")
+  expect on_documents(tab)[0] == "On the documents alone: 11 points, the lower rate."
+}
+
+const walked = "She stops at the corner."
+
+// Only Walking has a document, and the 2 points for Making journeys are at risk.
+fn cannot_walk() -> Case {
+  case = case_with([(:walking, :a, :e), (:stairs, :a, :c), (:journeys, :b, :a)])
+  with_diary(case, [said(:walking, :c, walked)])
+}
+
+test "the total on the documents alone is also given without the points at risk" {
+  tab = case_at("Routes", cannot_walk())
+  argue(tab, "Walking (c), +6")
+  expect tab.texts(css("[data-part=mobility] dd"))[3] == "16 points"
+  expect on_documents(tab) == [
+    "On the documents alone: 8 points, the lower rate. Without the points at risk: 6 points, no award.",
+    "Also argue Walking (c), +6",
+  ]
+
+  correct(tab, walked, "(d) Can walk 20 metres at most")
+  expect on_documents(tab) == [
+    "On the documents alone: 11 points, the lower rate. Without the points at risk: 9 points, the lower rate.",
+    "Also argue Walking (d), +9",
+  ]
+}
+
+test "the example's documents reach the totals worked out by hand" {
+  tab = example_at("Routes")
+  expect on_documents(tab) == [
+    "On the documents alone: 15 points, the lower rate. Without the points at risk: 14 points, the lower rate.",
+    "On the documents alone: 7 points, no award.",
+    "Also argue Using stairs (c), +1",
+  ]
+  argue(tab, "Using stairs (c), +1")
+  tab.click("Dispute Dressing")
+  expect on_documents(tab)[..2] == [
+    "On the documents alone: 11 points, the lower rate. Without the points at risk: 10 points, the lower rate.",
+    "On the documents alone: 8 points, the lower rate.",
+  ]
+
+  tab.click("Argue only Cooking + Washing, for the lower rate")
+  expect tab.count(css("[data-part=living] .on-documents")) == 0
 }

@@ -9,3 +9,4 @@ label {
 }
 label:has(:checked) { border-color: var(--primary) }
 input { margin: 0 }
+.fallback { border-style: dashed }

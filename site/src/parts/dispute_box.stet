@@ -1,5 +1,5 @@
 import ../rules/case { Case }
-import ../rules/scheme { Activity }
+import ../rules/scheme { Activity, Level }
 import ../rules/scoring
 import ./activity_icon { ActivityIcon }
 
@@ -14,5 +14,19 @@ pub view DisputeBox(case: Case, activity: Activity, on.tick: Bool) {
     />
     <ActivityIcon activity={activity}/>
     <span>"{activity.title} " <b>"+{scoring.gain(case, activity)}"</b></span>
+  </label>
+}
+
+// A checkbox that also argues a dispute's fallback.
+pub view FallbackBox(case: Case, activity: Activity, level: Level, on.tick: Bool) {
+  gain = activity.points(level) - scoring.awarded_points(case, activity)
+
+  <label class="fallback">
+    <input
+      type="checkbox"
+      checked={case.entry(activity).is_fallback_ticked}
+      on.change={on.tick(checked)}
+    />
+    <span>"Also argue {activity.title} ({level.name}), " <b>"+{gain}"</b></span>
   </label>
 }

@@ -8,7 +8,12 @@ import ./scheme { Activity, Level }
 pub const days_to_appeal = 30
 
 // An entry has room for one awarded description, so a decision can't score an activity twice.
-pub data Entry { awarded: Level? = none, account: Account = Account {}, is_left_out: Bool = false }
+pub data Entry {
+  awarded: Level? = none,
+  account: Account = Account {},
+  is_left_out: Bool = false,
+  is_fallback_ticked: Bool = false,
+}
 
 pub data Case {
   claimant: Text = "",

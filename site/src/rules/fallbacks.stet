@@ -1,7 +1,9 @@
-// Finds the lesser description that a document does support, where none supports the account's.
+// Finds the lesser description that a document does support, where none supports the account's,
+// and adds up what the documents reach.
+import ./activity_set { ActivitySet }
 import ./case { Case }
 import ./evidence { Statement }
-import ./scheme { Activity, Level }
+import ./scheme { Activity, Level, Part, Points }
 import ./scoring
 import ./support
 
@@ -49,4 +51,94 @@ spec fn could_fall_back_to(case: Case, activity: Activity, level: Level) -> Bool
         and statement.level == level
         and support.is_evidence(case, statement)
     }
+}
+
+// The activities whose fallback is ticked, even if they have none just now.
+pub fn ticked(case: Case) -> ActivitySet {
+  claim every activity: Activity {
+    result.has(activity) == case.entry(activity).is_fallback_ticked
+  }
+
+  ActivitySet.where_true(activity => case.entry(activity).is_fallback_ticked)
+}
+
+// The part's points if the disputes over `argued` succeed just as far as the documents support
+// them. An unsupported one counts its fallback if it's in `falling_back`, and otherwise fails.
+pub fn total_on_documents(
+  case: Case,
+  part: Part,
+  argued: ActivitySet,
+  falling_back: ActivitySet,
+) -> Int {
+  claim result == rescored_on_documents(case, part, argued, falling_back)
+
+  scoring.part_sum(part, activity => {
+    if argued.has(activity) {
+      points_on_documents(case, activity, falling_back.has(activity))
+    } else {
+      scoring.awarded_points(case, activity)
+    }
+  })
+}
+
+fn points_on_documents(case: Case, activity: Activity, falls_back: Bool) -> Points {
+  awarded = scoring.awarded_points(case, activity)
+  dispute = scoring.dispute_over(case, activity) else return awarded
+  if support.is_supported(case, activity) { return activity.points(dispute.claimed) }
+  if falls_back and fallback_for(case, activity) is some(level) {
+    activity.points(level)
+  } else {
+    awarded
+  }
+}
+
+// The total with the fallbacks that are ticked, if every point that's at risk is lost as well.
+pub fn total_at_worst(case: Case, part: Part, argued: ActivitySet) -> Int {
+  claim result == rescored_at_worst(case, part, argued)
+
+  total_on_documents(case, part, argued, ticked(case)) - scoring.total_at_risk(case, part)
+}
+
+// How a tribunal would score the part afresh, if it took nobody's word without a document. It takes
+// just one description for each activity.
+pub spec fn rescored_on_documents(
+  case: Case,
+  part: Part,
+  argued: ActivitySet,
+  falling_back: ActivitySet,
+) -> Int {
+  opaque
+
+  Activity.all.sum(activity => {
+    level = level_on_documents(case, activity, argued, falling_back)
+    if activity.part == part { activity.points(level) } else { 0 }
+  })
+}
+
+pub spec fn level_on_documents(
+  case: Case,
+  activity: Activity,
+  argued: ActivitySet,
+  falling_back: ActivitySet,
+) -> Level {
+  awarded = case.entry(activity).awarded else return :a
+  counted = case.entry(activity).account.counted() else return awarded
+  if not argued.has(activity) or Int(counted) <= Int(awarded) { return awarded }
+  if support.is_supported(case, activity) { return counted }
+  if falling_back.has(activity) { fallback_for(case, activity) else awarded } else { awarded }
+}
+
+// The same, if the tribunal also lowers every finding that the account doesn't bear out.
+pub spec fn rescored_at_worst(case: Case, part: Part, argued: ActivitySet) -> Int {
+  opaque
+
+  Activity.all.sum(activity => {
+    level = level_on_documents(case, activity, argued, ticked(case))
+    counted = case.entry(activity).account.counted() else level
+    if activity.part == part {
+      activity.points(if Int(counted) < Int(level) { counted } else { level })
+    } else {
+      0
+    }
+  })
 }

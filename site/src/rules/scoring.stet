@@ -136,7 +136,7 @@ spec fn paid_for(part: Part, points: Int) -> Int {
   }
 }
 
-fn part_sum(part: Part, points: pure fn(Activity) -> Int) -> Int {
+pub fn part_sum(part: Part, points: pure fn(Activity) -> Int) -> Int {
   Activity.all.sum(activity => if activity.part == part { points(activity) } else { 0 })
 }
 

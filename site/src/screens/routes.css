@@ -9,6 +9,9 @@
 .better dt + dd { color: var(--primary-text) }
 .at-worst { max-width: none; margin: -0.5rem 0 0; color: var(--amber); font-weight: 600 }
 
+.on-documents { display: grid; gap: 0.75rem }
+.on-documents p { max-width: none; margin: 0; font-weight: 600 }
+
 .routes { display: grid; gap: 0.5rem; padding-top: 1.25rem; border-top: 1px solid var(--border) }
 .routes hgroup p { max-width: none }
 .routes > button { justify-self: start }

@@ -1,9 +1,10 @@
 // The fifth step: choosing what to dispute, from the smallest sets that would raise the award.
 import ../desk
-import ../parts/dispute_box { DisputeBox }
+import ../parts/dispute_box { DisputeBox, FallbackBox }
 import ../parts/points_bar { BarKey, PointsBar }
 import ../rules/activity_set { ActivitySet }
 import ../rules/case { Case }
+import ../rules/fallbacks
 import ../rules/phrases { points, the_rate }
 import ../rules/routes
 import ../rules/scheme { Part, Rate, weekly_pay }
@@ -20,6 +21,7 @@ pub view RoutesScreen() {
       if scoring.is_scored(desk.case, part) {
         <Outcome part={part}/>
         <Disputes part={part}/>
+        <OnDocuments part={part}/>
         <Unsettled part={part}/>
         for rate in Rate.all if routes.is_open(desk.case, part, rate) {
           <RoutesTo part={part} rate={rate}/>
@@ -103,6 +105,36 @@ view Disputes(part: Part) {
       </button>
     }
   </div>
+}
+
+view OnDocuments(part: Part) {
+  live chosen = scoring.chosen(desk.case, part)
+
+  if support.count_unsupported(desk.case, @chosen) == 0 { return }
+  <div class="on-documents">
+    <p aria-live="polite">{what_documents_reach(desk.case, part)}</p>
+    <div class="disputes" role="group" aria-label="Fallbacks in {part.title}">
+      for activity in @chosen.members() {
+        level = fallbacks.fallback_for(desk.case, activity) else continue
+        <FallbackBox
+          case={desk.case}
+          activity={activity}
+          level={level}
+          on.tick={desk.tick_fallback(activity, value)}
+        />
+      }
+    </div>
+  </div>
+}
+
+fn what_documents_reach(case: Case, part: Part) -> Text {
+  chosen = scoring.chosen(case, part)
+  total = fallbacks.total_on_documents(case, part, chosen, fallbacks.ticked(case))
+  reached = "On the documents alone: {points(total)}, {the_rate(part.rate_for(total))}."
+  if scoring.total_at_risk(case, part) == 0 { return reached }
+
+  left = fallbacks.total_at_worst(case, part, chosen)
+  "{reached} Without the points at risk: {points(left)}, {the_rate(part.rate_for(left))}."
 }
 
 view Unsettled(part: Part) {
