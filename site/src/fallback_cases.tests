@@ -212,3 +212,78 @@ test "the example's documents reach the totals worked out by hand" {
   tab.click("Argue only Cooking + Washing, for the lower rate")
   expect tab.count(css("[data-part=living] .on-documents")) == 0
 }
+
+fn route_notes(tab: BrowserTab) -> List<Text> { read(tab, "Routes", ".routes small") }
+
+test "a route is enough on its fallbacks only while they're ticked, and reach its threshold" {
+  tab = case_at("Routes", cannot_cook())
+  expect route_notes(tab) == ["14 points · 1 without evidence"]
+  tab.click(cooking_box)
+  expect route_notes(tab) == ["14 points · 1 without evidence · enough on its fallbacks"]
+  correct(tab, helped, "(c) Needs prompting to cook a simple meal")
+  expect route_notes(tab) == ["14 points · 1 without evidence"]
+  correct(tab, helped, "(e) Cannot cook at all")
+  expect route_notes(tab) == ["14 points · fully backed"]
+}
+
+test "a route's fallbacks have to be enough without the points at risk" {
+  tab = case_at("Routes", cannot_walk())
+  argue(tab, "Walking (c), +6")
+  higher = "14 points · 1 without evidence · falls short without the 2 points at risk"
+  expect route_notes(tab) == ["14 points · 1 without evidence", higher]
+  correct(tab, walked, "(d) Can walk 20 metres at most")
+  expect route_notes(tab) == ["14 points · 1 without evidence · enough on its fallbacks", higher]
+}
+
+test "a route's fallbacks are counted with its own disputes, whichever are ticked" {
+  tab = case_at("Routes", with_diary(case_with([(:walking, :a, :e), (:journeys, :a, :e)]), [
+    said(:walking, :c, walked),
+    said(:journeys, :d, "I go everywhere with her."),
+  ]))
+  argue(tab, "Walking (c), +6")
+  argue(tab, "Making journeys (d), +8")
+  notes: List<Text> = [
+    "12 points · 1 without evidence",
+    "11 points · 1 without evidence · enough on its fallbacks",
+    "23 points · 2 without evidence · enough on its fallbacks",
+  ]
+  expect route_notes(tab) == notes
+  tab.click("Argue only Walking, for the lower rate")
+  expect route_notes(tab) == notes
+}
+
+fn reminders(tab: BrowserTab) -> List<Text> { read(tab, "Appeal", ".reminders li") }
+
+const could_secure = "Fallbacks could secure the lower rate for Daily living"
+
+test "a reminder leads to the fallbacks that could secure a rate, until they're ticked" {
+  tab = case_at("Appeal", cannot_cook())
+  expect reminders(tab)
+    == ["No evidence supports ground 1", could_secure, "1 contradiction to look at"]
+  tab.click(could_secure)
+  tab.click(cooking_box)
+  expect reminders(tab) == ["No evidence supports ground 1", "1 contradiction to look at"]
+}
+
+fn secured(case: Case) -> List<Text> {
+  reminders(case_at("Appeal", case)).filter(text => text.starts_with("Fallbacks"))
+}
+
+test "there's no such reminder for too few points, an unticked dispute or a half-entered part" {
+  expect secured(cannot_cook(statement: said(:cooking, :c, helped))) == []
+
+  var case = cannot_cook()
+  case.change_entry(:cooking, entry => entry.is_left_out = true)
+  expect secured(case) == []
+
+  case = cannot_cook()
+  case.change_entry(:money, entry => entry.awarded = none)
+  expect secured(case) == []
+}
+
+test "each part's reminder names the rate that all of its fallbacks would reach" {
+  case = case_with([(:eating, :a, :e), (:talking, :a, :e), (:walking, :a, :e), (:journeys, :a, :e)])
+  statements = [Activity.eating, :talking, :walking, :journeys].map(it => said(it, :d, it.title))
+  expect secured(with_diary(case, statements))
+    == [could_secure, "Fallbacks could secure the higher rate for Getting around"]
+}

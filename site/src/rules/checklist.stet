@@ -4,7 +4,8 @@ import ./appeal
 import ./blanks { shows_nothing }
 import ./case { Case }
 import ./contradictions
-import ./scheme { Activity, Part }
+import ./fallbacks
+import ./scheme { Activity, Part, Rate }
 import ./scoring
 
 pub type Reminder =
@@ -15,6 +16,7 @@ pub type Reminder =
   | unscored(Part)
   | unfinished(count: Int)
   | unsupported(numbers: List<Int>)
+  | could_secure(part: Part, rate: Rate)
   | contradictions(count: Int)
   | left_out(count: Int)
 
@@ -40,6 +42,15 @@ pub fn reminders(case: Case, today: time.Date?) -> List<Reminder> {
     }
   }
 
+  // So does each rate that fallbacks could secure, and no other rate.
+  claim every part: Part {
+    if fallbacks.rate_to_secure(case, part) is some(rate) { result.has(:could_secure(part, rate)) }
+  }
+
+  claim every reminder in result {
+    if reminder is :could_secure(part, rate) { fallbacks.rate_to_secure(case, part) == rate }
+  }
+
   var found = List<Reminder>()
   if check_date(case, today) is some(reminder) { found.push(reminder) }
   for part in Part.all {
@@ -58,6 +69,10 @@ pub fn reminders(case: Case, today: time.Date?) -> List<Reminder> {
   unsupported = appeal.grounds(case).filter(ground => not ground.has_evidence())
   if not unsupported.is_empty() {
     found.push(:unsupported(unsupported.map(ground => ground.number)))
+  }
+
+  for part in Part.all {
+    if fallbacks.rate_to_secure(case, part) is some(rate) { found.push(:could_secure(part, rate)) }
   }
 
   flags = contradictions.all_flags(case)

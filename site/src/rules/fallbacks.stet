@@ -3,7 +3,7 @@
 import ./activity_set { ActivitySet }
 import ./case { Case }
 import ./evidence { Statement }
-import ./scheme { Activity, Level, Part, Points }
+import ./scheme { Activity, Level, Part, Points, Rate }
 import ./scoring
 import ./support
 
@@ -97,6 +97,26 @@ pub fn total_at_worst(case: Case, part: Part, argued: ActivitySet) -> Int {
   claim result == rescored_at_worst(case, part, argued)
 
   total_on_documents(case, part, argued, ticked(case)) - scoring.total_at_risk(case, part)
+}
+
+// The rate on the documents alone if every ticked dispute argued its fallback, where that's better
+// than it is now.
+pub fn rate_to_secure(case: Case, part: Part) -> Rate? {
+  spec disputes = scoring.chosen(case, part)
+  spec with_all = part.rate_for(rescored_on_documents(case, part, disputes, disputes))
+  spec as_ticked = part.rate_for(rescored_on_documents(case, part, disputes, ticked(case)))
+  claim result
+    == if scoring.is_scored(case, part) and Int(with_all) > Int(as_ticked) {
+      some(with_all)
+    } else {
+      none
+    }
+
+  if not scoring.is_scored(case, part) { return none }
+  chosen = scoring.chosen(case, part)
+  now = part.rate_for(total_on_documents(case, part, chosen, ticked(case)))
+  best = part.rate_for(total_on_documents(case, part, chosen, chosen))
+  if Int(best) > Int(now) { best } else { none }
 }
 
 // How a tribunal would score the part afresh, if it took nobody's word without a document. It takes

@@ -1,6 +1,7 @@
 // Finds the smallest sets of disputes that reach a higher rate. The page calls them routes.
 import ./activity_set { ActivitySet, every_set, no_activities }
 import ./case { Case }
+import ./fallbacks
 import ./scheme { Activity, Part, Rate }
 import ./scoring
 import ./support
@@ -134,6 +135,21 @@ pub fn survives_losses(case: Case, part: Part, rate: Rate, route: ActivitySet) -
   claim result == (scoring.rescored_at_worst(case, part, route) >= part.threshold(rate))
 
   scoring.total_at_worst(case, part, route) >= part.threshold(rate)
+}
+
+// Whether a route that lacks evidence would be enough on the documents alone, if just its disputes
+// were argued, and every point that's at risk were lost.
+pub fn is_enough_on_fallbacks(case: Case, part: Part, rate: Rate, route: ActivitySet) -> Bool {
+  claim result
+    == ((any activity: Activity {
+      route.has(activity) and not support.is_supported(case, activity)
+    }) and fallbacks.rescored_at_worst(case, part, route) >= part.threshold(rate))
+
+  // No route is called both enough on its fallbacks, and short without the points at risk.
+  claim if result { survives_losses(case, part, rate, route) }
+
+  support.count_unsupported(case, route) > 0
+    and fallbacks.total_at_worst(case, part, route) >= part.threshold(rate)
 }
 
 // Whether winning or losing this dispute could make the difference to some rate.

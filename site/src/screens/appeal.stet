@@ -94,6 +94,8 @@ fn word(reminder: Reminder) -> (Step, Text) {
     :unfinished(count) =>
       (:account, "The account of {count.with_noun("activity", "activities")} is unfinished")
     :unsupported(numbers) => (:evidence, "No evidence supports {phrases.ground_numbers(numbers)}")
+    :could_secure(part, rate) =>
+      (:routes, "Fallbacks could secure {phrases.the_rate(rate)} for {part.title}")
     :contradictions(count) =>
       (:findings, "{count.with_noun("contradiction", "contradictions")} to look at")
     :left_out(count) => (:routes, "You’ve left out {count.with_noun("dispute", "disputes")}")

@@ -41,8 +41,11 @@ test "the letter numbers its grounds, cites the evidence and marks what has none
   expect tab.is_visible(
     "Rheumatology clinic letter, Dr Anand, 14 September 2026. Cited in grounds 1 and 6."
   )
-  expect tab.texts(css(".reminders li"))
-    == ["No evidence supports grounds 2, 5 and 7", "3 contradictions to look at"]
+  expect tab.texts(css(".reminders li")) == [
+    "No evidence supports grounds 2, 5 and 7",
+    "Fallbacks could secure the lower rate for Getting around",
+    "3 contradictions to look at",
+  ]
 }
 
 test "the letter follows the chosen route" {

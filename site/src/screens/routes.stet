@@ -206,6 +206,10 @@ fn route_notes(case: Case, part: Part, rate: Rate, route: ActivitySet) -> Text {
   unsupported = support.count_unsupported(case, route)
   var notes: List<Text> = [points(scoring.total_if_won(case, part, route))]
   notes.push(if unsupported == 0 { "fully backed" } else { "{unsupported} without evidence" })
+  if routes.is_enough_on_fallbacks(case, part, rate, route) {
+    notes.push("enough on its fallbacks")
+  }
+
   if not routes.survives_losses(case, part, rate, route) {
     notes.push("falls short without the {points(scoring.total_at_risk(case, part))} at risk")
   }
