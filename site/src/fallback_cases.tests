@@ -3,7 +3,7 @@ import test_tabs { BrowserTab, css, open_tab }
 import ./helpers { case_at, case_with, example_at }
 import ./rules/account { Account }
 import ./rules/case { Case }
-import ./rules/evidence { Document, Source, Statement, When }
+import ./rules/evidence { Document, Evidence, Statement, When }
 import ./rules/scheme { Activity, Level }
 
 with test_tabs
@@ -286,4 +286,118 @@ test "each part's reminder names the rate that all of its fallbacks would reach"
   statements = [Activity.eating, :talking, :walking, :journeys].map(it => said(it, :d, it.title))
   expect secured(with_diary(case, statements))
     == [could_secure, "Fallbacks could secure the higher rate for Getting around"]
+}
+
+// The quotes, marks, fallbacks and enclosures of the letter, in order.
+fn argued(tab: BrowserTab) -> List<Text> {
+  texts = read(
+    tab,
+    "Appeal",
+    ".letter :is(h3, h3 ~ p:not(.signature, .detail), h3 ~ .detail > *, blockquote > *)",
+  )
+  start = texts.find_where(text => text.starts_with("Ground 1:")) else return []
+  texts[start + 3..].filter(text => text != "Evidence relied on")
+}
+
+const plain_mark = "No supporting evidence. This ground rests on my own account alone."
+const mark_for_e = "No supporting evidence for (e). That rests on my own account alone."
+const risk_mark = "No supporting evidence of the risk of harm. That rests on my own account alone."
+const at_least = "If that is not accepted, it should at least have found"
+const at_least_d = "{at_least} (d) “Needs someone’s help to cook a simple meal”, for 5 points."
+const at_least_c = "{at_least} (c) “Needs prompting to cook a simple meal”, for 3 points."
+const diary_cited = "Diary. Cited in ground 1."
+
+test "a fallback that isn't ticked leaves the letter as it would be without its document" {
+  tab = case_at("Appeal", cannot_cook())
+  expect argued(tab) == [plain_mark, "No documents are cited."]
+  written = tab.texts(css(".letter"))
+  expect case_at("Appeal", Case { ..cannot_cook(), evidence: Evidence() }).texts(css(".letter"))
+    == written
+}
+
+test "a fallback is argued only while its dispute is ticked too" {
+  tab = case_at("Routes", cannot_cook())
+  tab.click(cooking_box)
+  written = read(tab, "Appeal", ".letter, .reminders")
+  go(tab, "Routes")
+  tab.click("Dispute Cooking")
+  expect read(tab, "Appeal", ".letter") == []
+  go(tab, "Routes")
+  tab.click("Tick all in Daily living")
+  expect read(tab, "Appeal", ".letter, .reminders") == written
+}
+
+fn add_from_clinic(tab: BrowserTab, words: Str) {
+  tab.click("Add a statement from Clinic letter")
+  tab.type("Exact words", words)
+  tab.type("Activity", "Cooking")
+  tab.type("Which days", "On most days")
+  tab.type("Description that it fits", "(d) Needs someone’s help to cook a simple meal")
+  tab.click("Save statement")
+}
+
+test "a ticked fallback follows the evidence as it changes, goes and comes back" {
+  tab = case_at("Routes", cannot_cook())
+  tab.click(cooking_box)
+  expect argued(tab) == [mark_for_e, at_least_d, "“{helped}”", "E1, Diary", "E1", diary_cited]
+
+  correct(tab, helped, "(c) Needs prompting to cook a simple meal")
+  offered: List<Text> = [
+    "On the documents alone: 9 points, no award.",
+    "Also argue Cooking (c), +1",
+  ]
+  expect on_documents(tab) == offered and tab.is_checked(offered[1])
+  from_diary = argued(tab)
+  expect from_diary == [mark_for_e, at_least_c, "“{helped}”", "E1, Diary", "E1", diary_cited]
+
+  go(tab, "Evidence")
+  tab.click("Add a document")
+  tab.type("Title", "Clinic letter")
+  tab.click("Save document")
+  add_from_clinic(tab, "Weak grip.")
+  add_from_clinic(tab, "Drops pans.")
+  (clinic, clinic_cited) = ("E2, Clinic letter", "Clinic letter. Cited in ground 1.")
+  expect on_documents(tab) == ["On the documents alone: 11 points, the lower rate.", cooking_box]
+  expect argued(tab)
+    == [mark_for_e, at_least_d, "“Weak grip.”", clinic, "“Drops pans.”", clinic, "E2", clinic_cited]
+
+  correct(tab, "Drops pans.", "(e) Cannot cook at all")
+  expect findings(tab) == ["Backed"] and on_documents(tab) == []
+  expect argued(tab) == ["“Drops pans.”", clinic, "E2", clinic_cited]
+
+  go(tab, "Evidence")
+  tab.click("Remove Clinic letter")
+  tab.click("Remove")
+  expect on_documents(tab) == offered and tab.is_checked(offered[1])
+  expect argued(tab) == from_diary
+}
+
+test "a ground that lacks evidence of a risk keeps its quote and its mark before its fallback" {
+  tab = case_at("Routes", risky_washing())
+  argue(tab, "Washing (b), +2")
+  ground: List<Text> = ["“I washed her.”", "E1, Diary", risk_mark]
+  listed: List<Text> = ["E1, Diary", "E1", diary_cited]
+  seat = "{at_least} (b) “Needs a seat, a rail or another aid to wash”, for 2 points."
+  expect argued(tab) == ground + [seat, "“She used the seat.”"] + listed
+
+  tick_risk(tab, "I helped her in.")
+  help = "{at_least} (d) “Needs someone’s help to wash or to get in and out”, for 4 points."
+  expect argued(tab) == ground + [help, "“I helped her in.”"] + listed
+
+  tab.visit("/?step=account&activity=washing")
+  tab.click("4 bad days")
+  expect findings(tab) == ["Backed"] and on_documents(tab) == []
+  expect argued(tab) == ["“I washed her.”", "E1, Diary", "E1", diary_cited]
+}
+
+test "the claimant's own words stay before the mark, and aren't quoted for a fallback" {
+  tab = case_at("Routes", with_diary(case_with([(:cooking, :b, :e)]), [
+    said(:cooking, :d, helped),
+    Statement { ..said(:cooking, :d, "I need help."), source: :claimant },
+    Statement { ..said(:cooking, :e, "I can’t cook."), source: :claimant },
+  ]))
+  tab.click(cooking_box)
+  expect argued(tab)[..6]
+    == ["“I can’t cook.”", "My own words", mark_for_e, at_least_d, "“{helped}”", "E1, Diary"]
+  expect tab.count(css("blockquote")) == 2
 }

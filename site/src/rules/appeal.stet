@@ -2,12 +2,16 @@
 import ./account { Account }
 import ./case { Case }
 import ./evidence { Exhibit, Statement }
+import ./fallbacks
 import ./scheme { Activity, Level }
 import ./scoring
 import ./support
 
 // A quote with no exhibit is in the claimant's own words.
 pub data Quote { statement: Statement, exhibit: Exhibit? }
+
+// A lesser description that a ground also argues, and the evidence that fits it.
+pub data Fallback { level: Level, quotes: List<Quote> }
 
 pub data Ground {
   number: Int,
@@ -16,9 +20,15 @@ pub data Ground {
   claimed: Level,
   account: Account,
   quotes: List<Quote>,
+  fallback: Fallback?,
 }
 
 pub fn Ground.has_evidence(self) -> Bool { @quotes.any(quote => quote.is_evidence_for(@account)) }
+
+pub fn Ground.cites(self, exhibit: Exhibit) -> Bool {
+  @quotes.any(quote => quote.exhibit == exhibit)
+    or (@fallback is some(fallback) and fallback.quotes.any(quote => quote.exhibit == exhibit))
+}
 
 fn Quote.is_evidence_for(self, account: Account) -> Bool {
   @exhibit is not none and not support.omits_the_risk(@statement, account)
@@ -62,6 +72,7 @@ fn ground_for(case: Case, activity: Activity, number: Int) -> Ground {
     claimed: dispute.claimed,
     account: case.entry(activity).account,
     quotes: quotes_for(case, activity),
+    fallback: argued_fallback(case, activity),
   }
 }
 
@@ -90,6 +101,40 @@ spec fn backing(case: Case, activity: Activity) -> [Statement] {
   )
 }
 
+fn argued_fallback(case: Case, activity: Activity) -> Fallback? {
+  claim is_fallback_of(case, activity, result)
+
+  if not case.entry(activity).is_fallback_ticked { return none }
+  level = try fallbacks.fallback_for(case, activity)
+  var quotes = List<Quote>()
+  for statement in case.evidence.statements {
+    if fallbacks.fits(case, statement, activity, level) {
+      quotes.push(Quote { statement, exhibit: case.evidence.exhibit_for(statement.source) })
+    }
+  }
+
+  Fallback { level, quotes }
+}
+
+// A fallback is argued just when it's ticked. It quotes all the evidence that fits it, in the order
+// entered, and there's always some.
+pub spec fn is_fallback_of(case: Case, activity: Activity, argued: Fallback?) -> Bool {
+  is_ticked = case.entry(activity).is_fallback_ticked
+  fallback = argued else return not is_ticked or fallbacks.fallback_for(case, activity) is none
+  is_ticked
+    and fallbacks.fallback_for(case, activity) == fallback.level
+    and not fallback.quotes.is_empty()
+    and fallback.quotes.map(quote => quote.statement) == case.evidence.statements.filter(
+      statement => fallbacks.fits(case, statement, activity, fallback.level)
+    )
+    and every quote in fallback.quotes {
+      quote.statement.activity == activity
+        and quote.statement.level == fallback.level
+        and support.is_evidence(case, quote.statement)
+        and is_supplied(case, quote)
+    }
+}
+
 // Each dispute that the adviser kept has one ground, and nothing else has any.
 pub spec fn are_grounds_of(case: Case, grounds: [Ground]) -> Bool {
   grounds.map(ground => ground.activity)
@@ -106,6 +151,7 @@ spec fn is_faithful(case: Case, ground: Ground) -> Bool {
     and Int(ground.claimed) > Int(ground.awarded)
     and ground.has_evidence() == support.is_supported(case, ground.activity)
     and ground.quotes.map(quote => quote.statement) == backing(case, ground.activity)
+    and is_fallback_of(case, ground.activity, ground.fallback)
     and every quote in ground.quotes {
       quote.statement.activity == ground.activity and is_supplied(case, quote)
     }

@@ -155,21 +155,37 @@ fn argue(ground: Ground) -> List<Block> {
     :paragraph("The decision found {awarded}. It should have found {claimed}."),
     :paragraph(my_week(ground)),
   ]
-  spec start = lines(blocks)
-  for at, quote in ground.quotes {
-    invariant lines(blocks) == start + ground.quotes[..at].map(letter_spec.quoted)
+  blocks.append(quoted(ground.quotes))
+  if not ground.has_evidence() { blocks.push(:warning(mark(ground))) }
+  if ground.fallback is some(fallback) {
+    lesser = finding(activity, fallback.level)
+    blocks.push(:paragraph("If that is not accepted, it should at least have found {lesser}."))
+    blocks.append(quoted(fallback.quotes))
+  }
+
+  blocks
+}
+
+fn quoted(quotes: [Quote]) -> List<Block> {
+  claim lines(result) == quotes.map(letter_spec.quoted)
+  claim every block in result { block is :quote(_, _) }
+
+  var blocks = List<Block>()
+  for at, quote in quotes {
+    invariant lines(blocks) == quotes[..at].map(letter_spec.quoted)
 
     blocks.push(:quote(quote.statement.words, citation(quote)))
   }
 
-  if not ground.has_evidence() { blocks.push(:warning(mark(ground))) }
   blocks
 }
 
 // A document that's quoted falls short of supporting its ground only by omitting the risk.
-fn mark(ground: Ground) -> Str {
+fn mark(ground: Ground) -> Text {
   if ground.quotes.any(quote => quote.exhibit is not none) {
     no_evidence_of_risk
+  } else if ground.fallback is not none {
+    "No supporting evidence for ({ground.claimed.name}). That rests on my own account alone."
   } else {
     no_evidence
   }
@@ -234,7 +250,7 @@ fn enclosures(case: Case, grounds: [Ground]) -> List<Block> {
       == [letter_spec.Line.heading("Evidence relied on")]
         + exhibits[..at].flat_map(done => letter_spec.enclosure(done, grounds))
 
-    citing = grounds.filter(ground => ground.quotes.any(quote => quote.exhibit == exhibit))
+    citing = grounds.filter(ground => ground.cites(exhibit))
     if citing.is_empty() { continue }
     blocks.push(:detail(exhibit.label(), "{full_title(exhibit)}. Cited in {numbered(citing)}."))
   }

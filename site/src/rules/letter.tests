@@ -177,6 +177,7 @@ fn busy_case(answers: [Answers; 10], statements: [Said]) -> Case {
         is_risky: it.is_risky,
       },
       is_left_out: it.tick % 8 == 5,
+      is_fallback_ticked: it.tick % 3 != 1,
     }
   }
 
@@ -235,6 +236,26 @@ test "a reader who adds up the letter's own figures gets the totals and rates th
   }
 }
 
+fn quotes_in(text: Str) -> List<Text> {
+  text.lines().filter(line => line.starts_with("    “")).map(line => copy line)
+}
+
+fn evidence_in(case: Case, activity: Activity) -> List<Statement> {
+  account = case.entry(activity).account
+  case.evidence.about(activity).filter(it => {
+    days_needed = if account.is_risky and it.tells_of_risk { 2 } else { 4 }
+    it.source == :document(20)
+      and it.words != " "
+      and (it.when != :bad_days or (account.bad_days else 0) >= days_needed)
+  })
+}
+
+fn argued_fallback(evidence: [Statement], entry: Entry, claimed: Level) -> Level? {
+  best = (try evidence.max_by(it => Int(it.level))).level
+  is_between = Int(entry.awarded else :a) < Int(best) < Int(claimed)
+  if is_between and entry.is_fallback_ticked { best } else { none }
+}
+
 test "each ground quotes and is marked as the README's rules say" (
   answers: [Answers; 10],
   statements: [Said; 24],
@@ -256,15 +277,23 @@ test "each ground quotes and is marked as the README's rules say" (
         and (it.when != :bad_days or bad_days_count)
     })
 
-    ground = grounds[number]
+    lesser = evidence_in(case, activity)
+    fallback = argued_fallback(lesser, entry, claimed)
+    (ground, alternative) = grounds[number].cut_text("If that is not accepted, it should at least")
     number += 1
     expect ground.starts_with("{number}: {activity.title}\n")
     expect ground.contains("It should have found ({claimed.name})")
-    expect ground.lines().filter(line => line.starts_with("    “")).map(line => copy line)
-      == quoted.map(it => "    “{it.words}”")
+    expect quotes_in(ground) == quoted.map(it => "    “{it.words}”")
+    expect alternative.map(text => Text(text.first_bytes(15)))
+      == fallback.map(level => " have found ({level.name})")
+    expect quotes_in(alternative else "")
+      == lesser.filter(it => it.level == fallback).map(it => "    “{it.words}”")
     from_documents = quoted.filter(it => it.source != :claimant)
     needs_risk = account.bad_days is some(2 | 3) and account.is_risky
-    expect ground.contains("[No supporting evidence.") == from_documents.is_empty()
+    expect ground.contains("[No supporting evidence.")
+      == (from_documents.is_empty() and fallback is none)
+    expect ground.contains("[No supporting evidence for ({claimed.name}).")
+      == (from_documents.is_empty() and fallback is not none)
     expect ground.contains("[No supporting evidence of the risk of harm.")
       == (needs_risk
         and not from_documents.is_empty()

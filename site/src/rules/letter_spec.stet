@@ -2,7 +2,7 @@
 // Nothing here runs, and it mustn't share that file's code, or one slip would change both.
 import unicode
 import ./activity_set { ActivitySet, no_activities }
-import ./appeal { Ground, Quote }
+import ./appeal { Fallback, Ground, Quote }
 import ./blanks { shows_nothing }
 import ./case { Case }
 import ./descriptions { describe, in_first_person }
@@ -139,13 +139,20 @@ spec fn risk_mark() -> Line {
   :warning("No supporting evidence of the risk of harm. That rests on my own account alone.")
 }
 
-spec fn is_mark(line: Line) -> Bool { line == plain_mark() or line == risk_mark() }
+spec fn mark_for(claimed: Level) -> Line {
+  :warning("No supporting evidence for ({claimed.name}). That rests on my own account alone.")
+}
+
+spec fn is_mark(line: Line) -> Bool {
+  line == plain_mark() or line == risk_mark() or any claimed: Level { line == mark_for(claimed) }
+}
 
 // The risk's mark is for a ground that quotes a document, and whose bad days count only by a risk.
 spec fn mark(ground: Ground) -> Line {
   needs_risk = ground.account.is_risky and ground.account.bad_days is some(2 | 3)
   quotes_a_document = any quote in ground.quotes { quote.exhibit is not none }
-  if needs_risk and quotes_a_document { risk_mark() } else { plain_mark() }
+  if needs_risk and quotes_a_document { return risk_mark() }
+  if ground.fallback is none { plain_mark() } else { mark_for(ground.claimed) }
 }
 
 pub spec fn arguments(case: Case, grounds: [Ground]) -> [Line] {
@@ -168,7 +175,18 @@ pub spec fn argument(ground: Ground, is_supported: Bool) -> List<Line> {
     :paragraph(week(ground).join(" ")),
   ]
     + ground.quotes.map(quoted)
-    + if is_supported { [] } else { [mark(ground)] }
+    + (if is_supported { [] } else { [mark(ground)] })
+    + if ground.fallback is some(fallback) { falling_back(activity, fallback) } else { [] }
+}
+
+spec fn falling_back(activity: Activity, fallback: Fallback) -> [Line] {
+  lesser = scored(activity, fallback.level)
+  [Line.paragraph("If that is not accepted, it should at least have found " + lesser + ".")]
+    + fallback.quotes.map(quoted)
+}
+
+spec fn all_quotes(ground: Ground) -> [Quote] {
+  ground.quotes + if ground.fallback is some(fallback) { fallback.quotes } else { [] }
 }
 
 pub spec fn scored(activity: Activity, level: Level) -> [u8] {
@@ -225,7 +243,7 @@ pub spec fn enclosures(case: Case, grounds: [Ground]) -> [Line] {
 }
 
 pub spec fn enclosure(exhibit: Exhibit, grounds: [Ground]) -> List<Line> {
-  citing = grounds.filter(ground => ground.quotes.any(quote => quote.exhibit == exhibit))
+  citing = grounds.filter(ground => all_quotes(ground).any(quote => quote.exhibit == exhibit))
   if citing.is_empty() { return [] }
   [:detail("E{exhibit.number}", full_title(exhibit) + ". Cited in " + named(citing) + ".")]
 }
