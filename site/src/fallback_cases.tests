@@ -401,3 +401,82 @@ test "the claimant's own words stay before the mark, and aren't quoted for a fal
     == ["“I can’t cook.”", "My own words", mark_for_e, at_least_d, "“{helped}”", "E1, Diary"]
   expect tab.count(css("blockquote")) == 2
 }
+
+const alternative = "In the alternative, changing only what the documents support, I should have"
+
+// Each part's paragraph under "What I ask for".
+fn requests(tab: BrowserTab) -> List<Text> {
+  read(tab, "Appeal", ".letter > p").filter(text => text.contains("the decision gave me"))
+}
+
+fn expect_fallback_in_letter(tab: BrowserTab) {
+  request = "Daily living: the decision gave me 8 points, which means no award. On ground 1, with the other findings unchanged, I should have 14 points, which means the lower rate. The 10 points for the lower rate are reached by ground 1 alone. {alternative} 11 points, which means the lower rate."
+  expect requests(tab) == [request]
+  expect argued(tab) == [mark_for_e, at_least_d, "“{helped}”", "E1, Diary", "E1", diary_cited]
+
+  tab.click("Copy")
+  tab.click("Download")
+  text = (tab.downloads().last() else panic("nothing was downloaded")).text()
+  expect tab.copied() == text
+  expect text.lines().filter(line => not line.is_empty() and not line.starts_with("--"))[6..15] == [
+    request,
+    "Ground 1: Cooking",
+    "The decision found (b) “Needs an aid to cook a simple meal”, for 2 points. It should have found (e) “Cannot cook at all”, for 8 points.",
+    "Every day, I cannot cook at all. Description (e) counts because it is true on most days.",
+    "[{mark_for_e}]",
+    at_least_d,
+    "    “{helped}”",
+    "    (E1, Diary)",
+    "Evidence relied on",
+  ]
+  expect text.contains("E1: {diary_cited}")
+}
+
+test "the letter argues a fallback wherever it's read, after a reload and from a saved copy" {
+  tab = case_at("Routes", cannot_cook())
+  tab.click(cooking_box)
+  expect_fallback_in_letter(tab)
+  tab.reload()
+  expect_fallback_in_letter(tab)
+
+  tab.click("Case")
+  tab.click("Save a copy")
+  other = open_tab("/", browser: "colleague")
+  other.add_file("case.json", "application/json", tab.downloads()[2].body)
+  other.type(css("input[type=file]"), "case.json")
+  expect_fallback_in_letter(other)
+}
+
+test "a printout has the fallback too" {
+  tab = case_at("Routes", cannot_cook())
+  tab.click(cooking_box)
+  go(tab, "Appeal")
+  tab.set_printing(true)
+  for text in [mark_for_e, at_least_d, "“{helped}”", diary_cited] { expect tab.is_visible(text) }
+  expect tab.has_text(css(".letter"), "{alternative} 11 points, which means the lower rate.")
+}
+
+test "the alternative says when it wouldn't change the award, and goes with its fallback" {
+  tab = case_at("Routes", cannot_cook(statement: said(:cooking, :c, helped)))
+  argue(tab, "Cooking (c), +1")
+  expect requests(tab)[0].ends_with(" {alternative} 9 points, which would not change the award.")
+  correct(tab, helped, "(e) Cannot cook at all")
+  expect requests(tab)[0].ends_with("reached by ground 1 alone.")
+}
+
+test "the alternative says nothing of points at risk" {
+  tab = case_at("Routes", cannot_walk())
+  argue(tab, "Walking (c), +6")
+  expect requests(tab)[0].ends_with(" {alternative} 8 points, which means the lower rate.")
+  expect not tab.has_text(css(".letter"), "risk")
+}
+
+test "in the example, only the paragraph on Getting around gains an alternative" {
+  tab = example_at("Appeal")
+  before = requests(tab)
+  expect tab.has_text(css(".letter"), "3 August 2026. Cited in ground 3.")
+  argue(tab, "Using stairs (c), +1")
+  expect requests(tab)
+    == [before[0], "{before[1]} {alternative} 8 points, which means the lower rate."]
+  expect tab.has_text(css(".letter"), "3 August 2026. Cited in grounds 3 and 7.")
+}

@@ -6,6 +6,7 @@ import ./blanks { shows_nothing }
 import ./case { Case }
 import ./descriptions { in_first_person }
 import ./evidence { Exhibit }
+import ./fallbacks
 import ./letter_spec { lines }
 import ./phrases { description, points, the_rate }
 import ./routes
@@ -101,15 +102,9 @@ fn request(case: Case, part: Part, grounds: [Ground]) -> List<Block> {
   before = scoring.awarded_total(case, part)
   after = scoring.total_if_won(case, part, scoring.chosen(case, part))
   (was, would_be) = (part.rate_for(before), part.rate_for(after))
-  outcome = if was == would_be {
-    "which would not change the award"
-  } else {
-    "which means {the_rate(would_be)}"
-  }
-
   var sentences: List<Text> = [
     "{part.title}: the decision gave me {points(before)}, which means {the_rate(was)}.",
-    "On {numbered(in_part)}, with the other findings unchanged, I should have {points(after)}, {outcome}.",
+    "On {numbered(in_part)}, with the other findings unchanged, I should have {points(after)}, {outcome(was, would_be)}.",
   ]
   prove sentences == letter_spec.totals(case, part, in_part)
   sentences.append(Rate.all.filter_map(rate => enough_for(case, part, rate, in_part)))
@@ -117,7 +112,28 @@ fn request(case: Case, part: Part, grounds: [Ground]) -> List<Block> {
     == letter_spec.totals(case, part, in_part)
       + letter_spec.enough(case, part, :lower, in_part)
       + letter_spec.enough(case, part, :higher, in_part)
+  sentences.append(in_the_alternative(case, part, in_part))
   [:paragraph(sentences.join(" "))]
+}
+
+fn outcome(was: Rate, would_be: Rate) -> Text {
+  if was == would_be {
+    "which would not change the award"
+  } else {
+    "which means {the_rate(would_be)}"
+  }
+}
+
+fn in_the_alternative(case: Case, part: Part, grounds: [Ground]) -> List<Text> {
+  claim result == letter_spec.alternative(case, part, grounds)
+
+  if grounds.all(ground => ground.fallback is none) { return [] }
+  total =
+    fallbacks.total_on_documents(case, part, scoring.chosen(case, part), fallbacks.ticked(case))
+  (was, would_be) = (part.rate_for(scoring.awarded_total(case, part)), part.rate_for(total))
+  [
+    "In the alternative, changing only what the documents support, I should have {points(total)}, {outcome(was, would_be)}.",
+  ]
 }
 
 fn enough_for(case: Case, part: Part, rate: Rate, grounds: [Ground]) -> Text? {

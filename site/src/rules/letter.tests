@@ -304,3 +304,49 @@ test "each ground quotes and is marked as the README's rules say" (
 
   expect number == grounds.size
 }
+
+// The points that follow "found (x) “…”, for" in this text.
+fn points_found(text: Str) -> Int {
+  (_, some(rest)) = text.cut_text("”, for ") else panic("no finding")
+  numbers_in(rest)[0]
+}
+
+// What a ground's own text shows that the documents add to the decision.
+fn documented_gain(ground: Str) -> Int {
+  (_, some(claimed)) = ground.cut_text("It should have found") else panic("no finding")
+  (main, fallback) = claimed.cut_text("it should at least have found")
+  if fallback is none and main.contains("[No supporting evidence") { return 0 }
+
+  argument = fallback else main
+  expect argument.contains("    (E1, Diary)")
+  points_found(argument) - points_found(ground)
+}
+
+test "a reader who adds up just what the quoted documents support gets the letter's alternative" (
+  answers: [Answers; 10],
+  statements: [Said; 24],
+) {
+  text = as_text(letter(busy_case(answers, statements)))
+  grounds = ground_texts(text)
+  for (title, thresholds) in [("Daily living: ", [10, 16]), ("Getting around: ", [8, 14])] {
+    request = text.lines().first_where(line => line.starts_with(title)) else continue
+    sentences = request.split_text(". ").list()
+    (before, figures) = (numbers_in(sentences[0])[0], numbers_in(sentences[1]))
+    in_part = figures[..figures.size - 1].map(number => grounds[number - 1])
+    total = before + in_part.sum(ground => documented_gain(ground))
+    rate = thresholds.count(points => total >= points)
+    ending = if rate == thresholds.count(points => before >= points) {
+      "would not change the award"
+    } else {
+      ["", "means the lower rate", "means the higher rate"][rate]
+    }
+
+    (_, alternative) =
+      request.cut_text(" In the alternative, changing only what the documents support, ")
+    if in_part.any(ground => ground.contains("If that is not accepted")) {
+      expect alternative == "I should have {total.with_noun("point", "points")}, which {ending}."
+    } else {
+      expect alternative is none
+    }
+  }
+}

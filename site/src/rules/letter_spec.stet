@@ -7,6 +7,7 @@ import ./blanks { shows_nothing }
 import ./case { Case }
 import ./descriptions { describe, in_first_person }
 import ./evidence { Exhibit }
+import ./fallbacks
 import ./letter { Block }
 import ./phrases { long_date }
 import ./routes
@@ -75,6 +76,7 @@ pub spec fn request(case: Case, part: Part, grounds: [Ground]) -> List<Line> {
   sentences = totals(case, part, in_part)
     + enough(case, part, :lower, in_part)
     + enough(case, part, :higher, in_part)
+    + alternative(case, part, in_part)
   [:paragraph(sentences.join(" "))]
 }
 
@@ -89,6 +91,24 @@ pub spec fn totals(case: Case, part: Part, grounds: [Ground]) -> [[u8]] {
       + named(grounds)
       + ", with the other findings unchanged, I should have "
       + in_points(after)
+      + ", which "
+      + outcome
+      + ".",
+  ]
+}
+
+// Only a part that argues a fallback has an alternative, which is a fresh scoring of the documents.
+pub spec fn alternative(case: Case, part: Part, grounds: [Ground]) -> [[u8]] {
+  opaque
+
+  if not any ground in grounds { ground.fallback is not none } { return [] }
+  total =
+    fallbacks.rescored_on_documents(case, part, scoring.chosen(case, part), fallbacks.ticked(case))
+  (was, would_be) = (award(part, scoring.rescored(case, part, no_activities)), award(part, total))
+  outcome = if was == would_be { "would not change the award" } else { "means " + would_be }
+  [
+    "In the alternative, changing only what the documents support, I should have "
+      + in_points(total)
       + ", which "
       + outcome
       + ".",
