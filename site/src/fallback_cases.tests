@@ -202,6 +202,7 @@ test "the example's documents reach the totals worked out by hand" {
     "On the documents alone: 7 points, no award.",
     "Also argue Using stairs (c), +1",
   ]
+  expect tab.count(css(".on-documents [role=group]")) == 1
   argue(tab, "Using stairs (c), +1")
   tab.click("Dispute Dressing")
   expect on_documents(tab)[..2] == [

@@ -109,21 +109,25 @@ view Disputes(part: Part) {
 
 view OnDocuments(part: Part) {
   live chosen = scoring.chosen(desk.case, part)
+  live offered = @chosen.members().filter_map(activity => {
+    fallbacks.fallback_for(desk.case, activity).map(level => (activity, level))
+  })
 
   if support.count_unsupported(desk.case, @chosen) == 0 { return }
   <div class="on-documents">
     <p aria-live="polite">{what_documents_reach(desk.case, part)}</p>
-    <div class="disputes" role="group" aria-label="Fallbacks in {part.title}">
-      for activity in @chosen.members() {
-        level = fallbacks.fallback_for(desk.case, activity) else continue
-        <FallbackBox
-          case={desk.case}
-          activity={activity}
-          level={level}
-          on.tick={desk.tick_fallback(activity, value)}
-        />
-      }
-    </div>
+    if not @offered.is_empty() {
+      <div class="disputes" role="group" aria-label="Fallbacks in {part.title}">
+        for (activity, level) in @offered key activity {
+          <FallbackBox
+            case={desk.case}
+            activity={activity}
+            level={level}
+            on.tick={desk.tick_fallback(activity, value)}
+          />
+        }
+      </div>
+    }
   </div>
 }
 
