@@ -166,3 +166,15 @@ spec fn is_supplied(case: Case, quote: Quote) -> Bool {
       and case.evidence.documents.get(exhibit.number - 1) == exhibit.document
   }
 }
+
+pub proof fn quotes_are_sound(case: Case, grounds: [Ground], ground: Ground) {
+  require are_grounds_of(case, grounds), grounds.has(ground)
+  claim every quote in ground.quotes {
+    case.evidence.statements.has(quote.statement) and support.is_quotable(case, quote.statement)
+  }
+
+  prove every i in 0..ground.quotes.size {
+    ground.quotes.map(quote => quote.statement)[i] == ground.quotes[i].statement
+      and support.is_quotable(case, ground.quotes[i].statement)
+  }
+}

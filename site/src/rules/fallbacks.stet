@@ -72,6 +72,9 @@ pub fn total_on_documents(
 ) -> Int {
   claim result == rescored_on_documents(case, part, argued, falling_back)
 
+  // The alternative never asks for less than the decision gave, or more than the account does.
+  claim scoring.awarded_total(case, part) <= result <= scoring.total_if_won(case, part, argued)
+
   scoring.part_sum(part, activity => {
     if argued.has(activity) {
       points_on_documents(case, activity, falling_back.has(activity))
@@ -95,6 +98,13 @@ fn points_on_documents(case: Case, activity: Activity, falls_back: Bool) -> Poin
 // The total with the fallbacks that are ticked, if every point that's at risk is lost as well.
 pub fn total_at_worst(case: Case, part: Part, argued: ActivitySet) -> Int {
   claim result == rescored_at_worst(case, part, argued)
+  claim result <= scoring.rescored_at_worst(case, part, argued)
+
+  prove every activity: Activity {
+    activity.points(level_at_worst(case, activity, argued))
+      == activity.points(level_on_documents(case, activity, argued, ticked(case)))
+        - scoring.at_risk(case, activity)
+  }
 
   total_on_documents(case, part, argued, ticked(case)) - scoring.total_at_risk(case, part)
 }
@@ -153,12 +163,12 @@ pub spec fn rescored_at_worst(case: Case, part: Part, argued: ActivitySet) -> In
   opaque
 
   Activity.all.sum(activity => {
-    level = level_on_documents(case, activity, argued, ticked(case))
-    counted = case.entry(activity).account.counted() else level
-    if activity.part == part {
-      activity.points(if Int(counted) < Int(level) { counted } else { level })
-    } else {
-      0
-    }
+    if activity.part == part { activity.points(level_at_worst(case, activity, argued)) } else { 0 }
   })
+}
+
+spec fn level_at_worst(case: Case, activity: Activity, argued: ActivitySet) -> Level {
+  level = level_on_documents(case, activity, argued, ticked(case))
+  counted = case.entry(activity).account.counted() else return level
+  if Int(counted) < Int(level) { counted } else { level }
 }

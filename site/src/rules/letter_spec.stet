@@ -304,6 +304,12 @@ proof fn count_marks(case: Case, grounds: [Ground]) {
   if grounds.last() is some(last) {
     count_marks(case, grounds[..grounds.size - 1])
     prove last.quotes.map(quoted).count(is_mark) == 0
+    if last.fallback is some(fallback) {
+      prove fallback.quotes.map(quoted).count(is_mark) == 0
+      prove falling_back(last.activity, fallback).count(is_mark) == 0
+    }
+
+    prove is_mark(mark(last))
   }
 }
 
@@ -318,15 +324,29 @@ pub proof fn every_quote_was_supplied(case: Case, grounds: [Ground]) {
       is_fair_quote(case, line)
     }
   } by {
-    prove every i in 0..ground.quotes.size {
-      ground.quotes.map(quote => quote.statement)[i] == ground.quotes[i].statement
-        and support.is_quotable(case, ground.quotes[i].statement)
-    }
-
-    prove every quote in ground.quotes { is_fair_quote(case, quoted(quote)) }
+    ground_quotes_fairly(case, grounds, ground)
   }
 
   prove every line in arguments(case, grounds) { is_fair_quote(case, line) }
+}
+
+proof fn ground_quotes_fairly(case: Case, grounds: [Ground], ground: Ground) {
+  require appeal.are_grounds_of(case, grounds), grounds.has(ground)
+  claim every line in argument(ground, support.is_supported(case, ground.activity)) {
+    is_fair_quote(case, line)
+  }
+
+  appeal.quotes_are_sound(case, grounds, ground)
+  prove every quote in ground.quotes { is_fair_quote(case, quoted(quote)) }
+  prove every line in ground.quotes.map(quoted) { is_fair_quote(case, line) }
+  if ground.fallback is some(fallback) {
+    prove every quote in fallback.quotes {
+      case.evidence.statements.has(quote.statement) and support.is_evidence(case, quote.statement)
+    }
+
+    prove every quote in fallback.quotes { is_fair_quote(case, quoted(quote)) }
+    prove every line in falling_back(ground.activity, fallback) { is_fair_quote(case, line) }
+  }
 }
 
 spec fn is_fair_quote(case: Case, line: Line) -> Bool {
@@ -336,6 +356,93 @@ spec fn is_fair_quote(case: Case, line: Line) -> Bool {
       and not shows_nothing(statement.words)
       and statement.source is :claimant | :document(_)
   }
+}
+
+// Whether the letter quotes a document that's evidence of at least this much difficulty.
+spec fn quotes_evidence(case: Case, grounds: [Ground], activity: Activity, level: Level) -> Bool {
+  any ground in grounds {
+    any quote in all_quotes(ground) {
+      is_evidence_of(case, quote, activity, level) and whole(case, grounds).has(quoted(quote))
+    }
+  }
+}
+
+spec fn is_evidence_of(case: Case, quote: Quote, activity: Activity, level: Level) -> Bool {
+  case.evidence.statements.has(quote.statement)
+    and quote.exhibit is not none
+    and quote.statement.activity == activity
+    and Int(quote.statement.level) >= Int(level)
+    and support.is_evidence(case, quote.statement)
+}
+
+// No fallback is argued without quoting a document that supports it, and none takes a mark away.
+pub proof fn every_fallback_has_a_document(case: Case, grounds: [Ground], ground: Ground) {
+  require appeal.are_grounds_of(case, grounds), grounds.has(ground)
+  claim if ground.fallback is some(fallback) {
+    quotes_evidence(case, grounds, ground.activity, fallback.level)
+      and not support.is_supported(case, ground.activity)
+      and whole(case, grounds).has(mark(ground))
+  }
+
+  ground_is_written(case, grounds, ground)
+  if ground.fallback is some(fallback) {
+    prove is_evidence_of(case, fallback.quotes[0], ground.activity, fallback.level)
+    prove all_quotes(ground).has(fallback.quotes[0])
+  }
+}
+
+// The total on the documents alone changes a finding only as far as a quoted document supports.
+pub proof fn every_point_has_a_document(case: Case, grounds: [Ground], activity: Activity) {
+  require appeal.are_grounds_of(case, grounds), scoring.is_scored(case, activity.part)
+
+  spec chosen = scoring.chosen(case, activity.part)
+  spec level = fallbacks.level_on_documents(case, activity, chosen, fallbacks.ticked(case))
+  claim case.entry(activity).awarded == level or quotes_evidence(case, grounds, activity, level)
+
+  if chosen.has(activity) {
+    prove grounds.map(ground => ground.activity).has(activity)
+    if grounds.first_where(ground => ground.activity == activity) is some(ground) {
+      if support.is_supported(case, activity) {
+        prove level == ground.claimed
+        supported_ground_has_a_document(case, grounds, ground)
+      } else {
+        prove appeal.is_fallback_of(case, activity, ground.fallback)
+        prove level
+          == if ground.fallback is some(fallback) { fallback.level } else { ground.awarded }
+        every_fallback_has_a_document(case, grounds, ground)
+      }
+    }
+  }
+}
+
+proof fn supported_ground_has_a_document(case: Case, grounds: [Ground], ground: Ground) {
+  require appeal.are_grounds_of(case, grounds), grounds.has(ground)
+  require support.is_supported(case, ground.activity)
+  claim quotes_evidence(case, grounds, ground.activity, ground.claimed)
+
+  ground_is_written(case, grounds, ground)
+  appeal.quotes_are_sound(case, grounds, ground)
+  prove ground.has_evidence()
+  found = ground.quotes.first_where(quote => {
+    quote.exhibit is not none and not support.omits_the_risk(quote.statement, ground.account)
+  })
+
+  prove found is not none
+  if found is some(quote) {
+    prove is_evidence_of(case, quote, ground.activity, ground.claimed)
+    prove all_quotes(ground).has(quote)
+  }
+}
+
+proof fn ground_is_written(case: Case, grounds: [Ground], ground: Ground) {
+  require grounds.has(ground)
+  claim every quote in all_quotes(ground) { whole(case, grounds).has(quoted(quote)) }
+  claim support.is_supported(case, ground.activity) or whole(case, grounds).has(mark(ground))
+
+  spec written = argument(ground, support.is_supported(case, ground.activity))
+  prove every line in written { arguments(case, grounds).has(line) }
+  prove every line in written { whole(case, grounds).has(line) }
+  prove every quote in all_quotes(ground) { written.has(quoted(quote)) }
 }
 
 proof fn only_grounds_quote_and_mark(case: Case, grounds: [Ground]) {
