@@ -15,7 +15,9 @@ pub fn ActivitySet.where_true(is_member: pure fn(Activity) -> Bool) -> ActivityS
   claim every activity: Activity { result.has(activity) == is_member(activity) }
 
   var set = no_activities
-  for activity in Activity.all {
+  for at, activity in Activity.all {
+    invariant every other: Activity { set.has(other) == (Int(other) < at and is_member(other)) }
+
     if is_member(activity) { set = set.plus(activity) }
   }
 

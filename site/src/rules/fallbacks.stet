@@ -100,12 +100,7 @@ pub fn total_at_worst(case: Case, part: Part, argued: ActivitySet) -> Int {
   claim result == rescored_at_worst(case, part, argued)
   claim result <= scoring.rescored_at_worst(case, part, argued)
 
-  prove every activity: Activity {
-    activity.points(level_at_worst(case, activity, argued))
-      == activity.points(level_on_documents(case, activity, argued, ticked(case)))
-        - scoring.at_risk(case, activity)
-  }
-
+  proof losing(case, part, argued)
   total_on_documents(case, part, argued, ticked(case)) - scoring.total_at_risk(case, part)
 }
 
@@ -171,4 +166,18 @@ spec fn level_at_worst(case: Case, activity: Activity, argued: ActivitySet) -> L
   level = level_on_documents(case, activity, argued, ticked(case))
   counted = case.entry(activity).account.counted() else return level
   if Int(counted) < Int(level) { counted } else { level }
+}
+
+// The points at risk are in findings that nobody disputes, so they're the same on the documents.
+proof fn losing(case: Case, part: Part, argued: ActivitySet) {
+  claim rescored_at_worst(case, part, argued)
+    == rescored_on_documents(case, part, argued, ticked(case)) - Activity.all.sum(activity => {
+      if activity.part == part { scoring.at_risk(case, activity) } else { 0 }
+    })
+
+  prove every activity: Activity {
+    activity.points(level_at_worst(case, activity, argued))
+      == activity.points(level_on_documents(case, activity, argued, ticked(case)))
+        - scoring.at_risk(case, activity)
+  }
 }

@@ -186,17 +186,10 @@ fn quoted(quotes: [Quote]) -> List<Block> {
   claim lines(result) == quotes.map(letter_spec.quoted)
   claim every block in result { block is :quote(_, _) }
 
-  var blocks = List<Block>()
-  for at, quote in quotes {
-    invariant lines(blocks) == quotes[..at].map(letter_spec.quoted)
-
-    blocks.push(:quote(quote.statement.words, citation(quote)))
-  }
-
-  blocks
+  quotes.map(quote => Block.quote(quote.statement.words, citation(quote)))
 }
 
-// A document that's quoted falls short of supporting its ground only by omitting the risk.
+// A document that's quoted before the mark falls short only by omitting the risk.
 fn mark(ground: Ground) -> Text {
   if ground.quotes.any(quote => quote.exhibit is not none) {
     no_evidence_of_risk

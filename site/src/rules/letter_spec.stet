@@ -326,8 +326,6 @@ pub proof fn every_quote_was_supplied(case: Case, grounds: [Ground]) {
   } by {
     ground_quotes_fairly(case, grounds, ground)
   }
-
-  prove every line in arguments(case, grounds) { is_fair_quote(case, line) }
 }
 
 proof fn ground_quotes_fairly(case: Case, grounds: [Ground], ground: Ground) {
@@ -407,6 +405,8 @@ pub proof fn every_point_has_a_document(case: Case, grounds: [Ground], activity:
         supported_ground_has_a_document(case, grounds, ground)
       } else {
         prove appeal.is_fallback_of(case, activity, ground.fallback)
+
+        // An unsupported ground counts only the fallback that it argues.
         prove level
           == if ground.fallback is some(fallback) { fallback.level } else { ground.awarded }
         every_fallback_has_a_document(case, grounds, ground)
@@ -427,10 +427,8 @@ proof fn supported_ground_has_a_document(case: Case, grounds: [Ground], ground: 
     quote.exhibit is not none and not support.omits_the_risk(quote.statement, ground.account)
   })
 
-  prove found is not none
   if found is some(quote) {
     prove is_evidence_of(case, quote, ground.activity, ground.claimed)
-    prove all_quotes(ground).has(quote)
   }
 }
 
@@ -474,14 +472,13 @@ pub proof fn the_figures_add_up(case: Case, part: Part, rate: Rate, grounds: [Gr
   }
 
   gains_add_up(case, part, grounds, scoring.chosen(case, part))
-  prove grounds_in(scoring.chosen(case, part), in_part) == in_part by {
-    prove every ground in in_part { scoring.chosen(case, part).has(ground.activity) }
-    filter_all(in_part, ground => scoring.chosen(case, part).has(ground.activity))
-  }
+  prove grounds_in(scoring.chosen(case, part), in_part) == in_part
 
   if routes.route_in_appeal(case, part, rate) is some(route) {
     gains_add_up(case, part, grounds, route)
     prove every ground in grounds { gained(ground) == scoring.gain(case, ground.activity) }
+
+    // A route falls short without any one dispute, so each gain is more than it has to spare.
     prove every activity: Activity {
       if route.has(activity) {
         scoring.rescored(case, part, route.without(activity)) < part.threshold(rate)
