@@ -163,7 +163,7 @@ spec fn is_supplied(case: Case, quote: Quote) -> Bool {
   case.evidence.statements.has(quote.statement) and match quote.exhibit {
     none => quote.statement.source == :claimant
     some(exhibit) => quote.statement.source == :document(exhibit.document.id)
-      and case.evidence.documents.get(exhibit.number - 1) == exhibit.document
+      and case.evidence.not_kept_back().get(exhibit.number - 1) == exhibit.document
   }
 }
 

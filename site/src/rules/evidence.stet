@@ -5,7 +5,13 @@ import ./blanks { shows_nothing }
 import ./scheme { Activity, Level }
 
 // Something that the claimant brought, such as a doctor's letter or a carer's diary.
-pub data Document { key id: Int, title: Text, author: Text = "", date: time.Date? = none }
+pub data Document {
+  key id: Int,
+  title: Text,
+  author: Text = "",
+  date: time.Date? = none,
+  is_kept_back: Bool = false,
+}
 
 pub type Source = claimant | document(id: Int) | assessor | adviser
 
@@ -116,35 +122,54 @@ pub fn Evidence.has_blanks(self) -> Bool {
     or @statements.any(statement => shows_nothing(statement.words))
 }
 
-// Whether a statement has words to quote, and any document that it's from has a title to cite.
+// Whether a source is a document that the claimant doesn't want sent.
+pub fn Evidence.is_kept_back(self, source: Source) -> Bool {
+  @documents.any(document => document.is_kept_back and source == :document(document.id))
+}
+
+// Whether a statement has words to quote, and any document that it's from has a title to cite and
+// isn't kept back.
 pub fn Evidence.is_citable(self, statement: Statement) -> Bool {
   not shows_nothing(statement.words) and not @documents.any(document => {
-    statement.source == :document(document.id) and shows_nothing(document.title)
+    statement.source == :document(document.id)
+      and (document.is_kept_back or shows_nothing(document.title))
   })
 }
 
-// Documents are cited as E1, E2 and so on, in the order that they were added.
+// Documents are cited as E1, E2 and so on, in the order that they were added. One that's kept back
+// isn't counted, since a gap would give it away.
 pub data Exhibit { key number: Int, document: Document }
 
 pub fn Exhibit.label(self) -> Text { "E{@number}" }
 
-pub fn Evidence.exhibits(self) -> List<Exhibit> {
-  claim result.map(exhibit => exhibit.document) == @documents
-  claim every exhibit in result { @exhibit_for(:document(exhibit.document.id)) == exhibit }
-
-  List.filled_by(@documents.size, i => Exhibit { number: i + 1, document: @documents[i] })
+pub spec fn Evidence.not_kept_back(self) -> [Document] {
+  @documents.filter(document => not document.is_kept_back)
 }
 
-// It's none for a source that isn't a document.
+pub fn Evidence.exhibits(self) -> List<Exhibit> {
+  claim result.map(exhibit => exhibit.document) == @not_kept_back()
+  claim every i in 0..result.size { result[i].number == i + 1 }
+
+  // The letter's list has the numbers that its citations and the screens look up.
+  claim every exhibit in result { @exhibit_for(:document(exhibit.document.id)) == exhibit }
+
+  numbered = @documents.filter(document => not document.is_kept_back)
+  List.filled_by(numbered.size, i => Exhibit { number: i + 1, document: numbered[i] })
+}
+
+// It's none for a source that isn't a document, or is kept back.
 pub fn Evidence.exhibit_for(self, source: Source) -> Exhibit? {
   claim if result is some(exhibit) {
     source == :document(exhibit.document.id)
-      and @documents.get(exhibit.number - 1) == exhibit.document
+      and @not_kept_back().get(exhibit.number - 1) == exhibit.document
   }
 
-  claim if source is :document(_) and has_source(@documents, source) { result is not none }
+  claim (result is not none)
+    == (source is :document(_) and has_source(@documents, source) and not @is_kept_back(source))
 
   :document(id) = source else return none
   position = try @documents.find_where(document => document.id == id)
-  Exhibit { number: position + 1, document: @documents[position] }
+  if @documents[position].is_kept_back { return none }
+  earlier = @documents[..position].count(document => not document.is_kept_back)
+  Exhibit { number: earlier + 1, document: @documents[position] }
 }

@@ -38,3 +38,12 @@ test "saved evidence is refused if a statement's document is missing" {
   expect json.try_decode<Evidence>(saved) == two_letters()
   expect json.try_decode<Evidence>(saved.replace(`"id":70`, `"id":71`)) is none
 }
+
+test "a document that's kept back has no number, and leaves no gap" {
+  var evidence = two_letters()
+  evidence.put_document(Document { ..evidence.documents[0], is_kept_back: true })
+  diary = Exhibit { number: 1, document: evidence.documents[1] }
+  expect evidence.exhibits() == [diary] and evidence.exhibit_for(:document(30)) == diary
+  expect evidence.exhibit_for(:document(70)) is none
+  expect evidence.statements.map(it => evidence.is_citable(it)) == [false, true, true]
+}

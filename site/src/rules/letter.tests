@@ -181,16 +181,17 @@ fn busy_case(answers: [Answers; 10], statements: [Said]) -> Case {
     }
   }
 
+  case.evidence.put_document(Document { id: 30, title: "Report", is_kept_back: true })
   case.evidence.put_document(Document { id: 20, title: "Diary" })
   case.evidence.put_document(Document { id: 10, title: "" })
   sources: List<Source> = [
-    :document(20), :claimant, :document(10), :document(20), :assessor, :adviser,
+    :document(20), :claimant, :document(10), :document(20), :assessor, :adviser, :document(30),
   ]
   for id, said in statements {
     case.evidence.put_statement(Statement {
       id,
       activity: said.activity,
-      source: sources[said.source % 6],
+      source: sources[said.source % 7],
       words: if said.is_blank and id % 3 == 0 { " " } else { "Statement {id}" },
       level: said.level,
       when: said.when,
@@ -349,4 +350,44 @@ test "a reader who adds up just what the quoted documents support gets the lette
       expect alternative is none
     }
   }
+}
+
+// The busy case, with its documents' statements shared among four that aren't kept back.
+fn case_of_four_documents(answers: [Answers; 10], statements: [Said]) -> Case {
+  var case = busy_case(answers, statements)
+  for id in [30, 20, 10, 0] {
+    case.evidence.put_document(Document { id, title: "Letter {id}" })
+  }
+
+  for statement in copy case.evidence.statements {
+    if statement.source is not :document(_) { continue }
+    case.evidence.put_statement(Statement { ..statement, source: :document(statement.id % 4 * 10) })
+  }
+
+  case
+}
+
+fn headings(case: Case) -> List<Block> { letter(case).filter(block => block is :heading(_)) }
+
+test "the letter reads as if what's kept back had never been there, until it's unticked" (
+  answers: [Answers; 10],
+  statements: [Said; 24],
+  is_kept_back: [Bool; 4],
+) {
+  case = case_of_four_documents(answers, statements)
+  var kept_back = copy case, removed = copy case
+  for i, document in case.evidence.documents {
+    if not is_kept_back[i] { continue }
+    kept_back.evidence.put_document(Document { ..document, is_kept_back: true })
+    removed.evidence.remove_document(document.id)
+  }
+
+  expect letter(kept_back) == letter(removed)
+  expect headings(kept_back) == headings(case)
+
+  for document in copy kept_back.evidence.documents {
+    kept_back.evidence.put_document(Document { ..document, is_kept_back: false })
+  }
+
+  expect letter(kept_back) == letter(case)
 }

@@ -28,7 +28,7 @@ pub fn is_quotable(case: Case, statement: Statement) -> Bool {
       and match statement.source {
         :claimant => true
         :document(id) => every document in case.evidence.documents {
-          document.id != id or not shows_nothing(document.title)
+          document.id != id or (not shows_nothing(document.title) and not document.is_kept_back)
         }
         :assessor | :adviser => false
       })
@@ -57,7 +57,7 @@ pub fn is_evidence(case: Case, statement: Statement) -> Bool {
   claim result
     == (statement.source is :document(id)
       and (every document in case.evidence.documents {
-        document.id != id or not shows_nothing(document.title)
+        document.id != id or (not shows_nothing(document.title) and not document.is_kept_back)
       })
       and not shows_nothing(statement.words)
       and (statement.when is :good_days | :most_days
@@ -81,7 +81,8 @@ pub fn is_supported(case: Case, activity: Activity) -> Bool {
           and Int(statement.level) >= Int(claimed)
       })
 
-  // A ground never passes as supported unless a document describes at least what it claims.
+  // A ground never passes as supported unless a document describes at least what it claims, and
+  // isn't kept back.
   claim if result {
     case.entry(activity).account.counted() is some(claimed)
       and any statement in case.evidence.statements {
@@ -89,7 +90,9 @@ pub fn is_supported(case: Case, activity: Activity) -> Bool {
           and not shows_nothing(statement.words)
           and Int(statement.level) >= Int(claimed)
           and any document in case.evidence.documents {
-            statement.source == :document(document.id) and not shows_nothing(document.title)
+            statement.source == :document(document.id)
+              and not shows_nothing(document.title)
+              and not document.is_kept_back
           }
       }
   }
