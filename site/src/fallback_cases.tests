@@ -1,6 +1,6 @@
 // Follows a fallback through every screen that it touches.
 import test_tabs { BrowserTab, css, open_tab }
-import ./helpers { case_at, case_with, example_at }
+import ./helpers { case_at, case_with, example_at, go, read }
 import ./rules/account { Account }
 import ./rules/case { Case }
 import ./rules/evidence { Document, Evidence, Statement, When }
@@ -40,13 +40,6 @@ fn risky_washing() -> Case {
     said(:washing, :d, "I helped her in.", when: :bad_days),
     said(:washing, :b, "She used the seat.", when: :good_days),
   ])
-}
-
-fn go(tab: BrowserTab, step: Str) { tab.click(css(".steps span", text: step)) }
-
-fn read(tab: BrowserTab, step: Str, selector: Str) -> List<Text> {
-  go(tab, step)
-  tab.texts(css(selector))
 }
 
 fn findings(tab: BrowserTab) -> List<Text> { read(tab, "Findings", "td .badge") }

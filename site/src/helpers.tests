@@ -1,6 +1,6 @@
 // Steps that many of the page's tests begin with.
 import json
-import test_tabs { BrowserTab, open_tab }
+import test_tabs { BrowserTab, css, open_tab }
 import time
 import ./rules/account { Account }
 import ./rules/case { Case, Entry }
@@ -24,6 +24,13 @@ pub fn case_at(step: Str, case: Case) -> BrowserTab {
   tab.store(:local, "appeal", "\{\"case\":{json.encode(case)}}")
   tab.click(step)
   tab
+}
+
+pub fn go(tab: BrowserTab, step: Str) { tab.click(css(".steps span", text: step)) }
+
+pub fn read(tab: BrowserTab, step: Str, selector: Str) -> List<Text> {
+  go(tab, step)
+  tab.texts(css(selector))
 }
 
 // Each finding is an activity, what was awarded, and what the account has on every day. The rest

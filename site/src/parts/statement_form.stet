@@ -48,8 +48,10 @@ pub fn source_name(evidence: Evidence, source: Source) -> Text {
     :claimant => "The claimant"
     :assessor => "The assessor"
     :adviser => "Adviser’s note"
-    :document(_) => evidence.exhibit_for(source).map(it => "{it.label()}, {it.document.title}")
-      else "A removed document"
+    :document(id) => match evidence.exhibit_for(source) {
+      some(exhibit) => "{exhibit.label()}, {exhibit.document.title}"
+      none => evidence.documents.first_where(it => it.id == id)?.title else "A removed document"
+    }
   }
 }
 

@@ -103,6 +103,7 @@ table Tag       | label: Str                 | tone: Literal {
   backs         | "Backs the account"        | "success"
   fallback      | "Backs a fallback"         | "warning"
   omits_risk    | "Doesn’t mention the risk" | "warning"
+  kept_back     | "Kept back"                | ""
   contradiction | "Contradiction"            | "danger"
   outside       | "Never in the appeal"      | ""
 }
@@ -116,6 +117,7 @@ fn tags(case: Case, statement: Statement, fallback: Level?) -> List<Tag> {
     :fallback =>
       fallback is some(level) and fallbacks.fits(case, statement, statement.activity, level)
     :omits_risk => is_quotable and omits_risk
+    :kept_back => case.evidence.is_kept_back(statement.source)
     :contradiction => check_statement(case, statement) is not none
     :outside => not is_from_claimant(statement.source)
   })

@@ -8,6 +8,7 @@
   color: var(--primary-text);
   font: 700 1.05rem/1.2 var(--font-heading);
 }
+.kept-back { border-style: dashed; color: var(--muted-foreground); font-size: 0.9rem }
 
 .later { margin-top: 2rem }
 .exhibits { align-items: stretch; outline: none }

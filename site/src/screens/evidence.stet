@@ -7,7 +7,7 @@ import ../desk
 import ../parts/statement_form { Draft, StatementForm }
 import ../parts/statements { Statements }
 import ../rules/blanks { shows_nothing }
-import ../rules/evidence { Document, Exhibit, Source }
+import ../rules/evidence { Document, Source }
 import ../rules/phrases
 import ../rules/scheme { Activity }
 import ../rules/scoring
@@ -57,10 +57,10 @@ pub view EvidenceScreen() {
     </p>
   }
   <div class="parts exhibits" tabindex="-1">
-    for exhibit in desk.case.evidence.exhibits() key exhibit.document.id {
-      <ExhibitCard
-        exhibit={exhibit}
-        on.correct={@editing = exhibit.document}
+    for document in desk.case.evidence.documents {
+      <DocumentCard
+        document={document}
+        on.correct={@editing = document}
         on.write={@writing = value}
       />
     }
@@ -108,12 +108,13 @@ view Gaps() {
   </p>
 }
 
-view ExhibitCard(exhibit: Exhibit, on.correct, on.write: Draft) {
-  document = exhibit.document
-
+view DocumentCard(document: Document, on.correct, on.write: Draft) {
   <article class="card stack" aria-label={document.title}>
     <div class="exhibit">
-      <span class="stamp">{exhibit.label()}</span>
+      match desk.case.evidence.exhibit_for(:document(document.id)) {
+        some(exhibit) => <span class="stamp">{exhibit.label()}</span>
+        none => <span class="stamp kept-back">"Kept back"</span>
+      }
       <hgroup>
         <h3>{document.title}</h3>
         <p>
@@ -192,6 +193,10 @@ view DocumentForm(start: Document, on.close) {
         <label>"Author, if known" <input value={edit @draft.author}/></label>
         <label>"Date, if known" <input type="date" value={edit @draft.date}/></label>
       </div>
+      <label>
+        <input type="checkbox" checked={edit @draft.is_kept_back}/>
+        "Keep back from the appeal"
+      </label>
       if @is_untitled {
         <p class="alert danger" role="alert">"Give the document a title."</p>
       }

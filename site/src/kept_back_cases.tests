@@ -1,0 +1,253 @@
+// Follows a document that's kept back through every screen that it touches.
+import test_tabs { BrowserTab, css, open_tab }
+import time
+import ./helpers { case_at, case_with, go, read }
+import ./rules/account { Account }
+import ./rules/case { Case }
+import ./rules/evidence { Document, Statement }
+
+with test_tabs
+
+const report = "Psychiatric report"
+const box = "Keep back from the appeal"
+
+// Each document has one statement that fits Cooking (e) on most days.
+fn report_and_diary() -> Case {
+  var case = case_with([(:cooking, :b, :e), (:washing, :b, :b)])
+  case.evidence.put_document(Document {
+    id: 70,
+    title: report,
+    author: "Crisis team",
+    date: time.Date.of(2026, 6, 3),
+  })
+
+  case.evidence.put_document(Document { id: 30, title: "Diary" })
+  for id, (document, words) in [(70, "Too unwell to use a stove."), (30, "I made all the meals.")] {
+    case.evidence.put_statement(Statement {
+      id,
+      activity: :cooking,
+      source: :document(document),
+      words,
+      level: :e,
+      when: :most_days,
+    })
+  }
+
+  case
+}
+
+// Ticks or unticks a document's box, and saves it.
+fn toggle(tab: BrowserTab, title: Str) {
+  go(tab, "Evidence")
+  tab.click("Correct {title}")
+  tab.click(box)
+  tab.click("Save document")
+}
+
+fn with_report_kept_back() -> BrowserTab {
+  tab = case_at("Evidence", report_and_diary())
+  toggle(tab, report)
+  tab
+}
+
+fn add_document(tab: BrowserTab, title: Str) {
+  tab.click("Add a document")
+  tab.type("Title", title)
+  tab.click("Save document")
+}
+
+fn add_statement(tab: BrowserTab, title: Str, words: Str, activity: Str, description: Str) {
+  tab.click("Add a statement from {title}")
+  tab.type("Exact words", words)
+  tab.type("Activity", activity)
+  tab.type("Which days", "On most days")
+  tab.type("Description that it fits", description)
+  tab.click("Save statement")
+}
+
+fn open_elsewhere(file: [u8]) -> BrowserTab {
+  tab = open_tab("/", browser: "colleague")
+  tab.add_file("case.json", "application/json", file)
+  tab.type(css("input[type=file]"), "case.json")
+  tab
+}
+
+fn cards(tab: BrowserTab) -> List<Text> { read(tab, "Evidence", ".exhibit :is(.stamp, h3)") }
+
+fn labels(tab: BrowserTab) -> List<Text> { read(tab, "Evidence", ".statement .badge") }
+
+// The letter's citations and marks, and then its list of documents.
+fn cited(tab: BrowserTab) -> List<Text> {
+  read(tab, "Appeal", ".letter :is(cite, .marked, h3 ~ .detail > *)")
+}
+
+fn downloaded(tab: BrowserTab) -> Text {
+  go(tab, "Appeal")
+  tab.click("Download")
+  (tab.downloads().last() else panic("nothing was downloaded")).text()
+}
+
+// Which of the report's words, title, author and date are in this text.
+fn traces(text: Str) -> List<Bool> {
+  ["Too unwell", report, "Crisis team", "3 June 2026"].map(trace => text.contains(trace))
+}
+
+test "the letter argues the same ground without the report, and the diary becomes E1" {
+  tab = case_at("Appeal", report_and_diary())
+  expect cited(tab) == [
+    "E1, {report}",
+    "E2, Diary",
+    "E1",
+    "{report}, Crisis team, 3 June 2026. Cited in ground 1.",
+    "E2",
+    "Diary. Cited in ground 1.",
+  ]
+  toggle(tab, report)
+  expect cited(tab) == ["E1, Diary", "E1", "Diary. Cited in ground 1."]
+  expect tab.has_text(css(".letter"), "I should have 10 points, which means the lower rate.")
+  expect downloaded(tab).contains("E1: Diary. Cited in ground 1.")
+}
+
+test "nothing of the report is on the screen, on paper, in the copy or in the download" {
+  is_sent = each(true, false)
+  tab = case_at("Evidence", report_and_diary())
+  if not is_sent { toggle(tab, report) }
+  expected = List.filled(4, is_sent)
+  expect traces(downloaded(tab)) == expected
+  expect traces(tab.screen()) == expected
+  tab.click("Copy")
+  expect tab.copied() == downloaded(tab)
+  tab.set_printing(true)
+  expect traces(tab.screen()) == expected
+}
+
+fn expect_report_kept_back(tab: BrowserTab) {
+  expect cards(tab) == ["Kept back", report, "E1", "Diary"]
+  expect labels(tab) == ["Kept back", "Backs the account"]
+  expect read(tab, "Account", ".statement :is(strong, .badge)")
+    == [report, "Kept back", "E1, Diary", "Backs the account"]
+  tab.click("Add a statement")
+  expect tab.texts(css("option[value^=document]")) == [report, "E1, Diary"]
+  tab.click("Cancel")
+}
+
+test "the report stays kept back after a reload and in a file, and unticking it loses nothing" {
+  tab = case_at("Appeal", report_and_diary())
+  at_first = downloaded(tab)
+  toggle(tab, report)
+  expect_report_kept_back(tab)
+  tab.reload()
+  expect_report_kept_back(tab)
+
+  tab.click("Case")
+  tab.click("Save a copy")
+  other = open_elsewhere(tab.downloads()[1].body)
+  expect_report_kept_back(other)
+  toggle(other, report)
+  expect downloaded(other) == at_first
+}
+
+test "the report's statements can be added, corrected and removed, and are still checked" {
+  tab = with_report_kept_back()
+  before = downloaded(tab)
+  go(tab, "Evidence")
+  add_statement(tab, report, "Well groomed.", "Washing", "(a) Can wash and bathe unaided")
+  expect labels(tab) == ["Kept back", "Kept back", "Contradiction", "Backs the account"]
+  expect read(tab, "Findings", "h2.later") == ["1 contradiction"]
+  expect tab.texts(css(".flags .detail"))[0].starts_with("{report}: “Well groomed.”")
+  expect downloaded(tab) == before
+
+  go(tab, "Evidence")
+  tab.click("Correct “Well groomed.”")
+  tab.type("Description that it fits", "(b) Needs a seat, a rail or another aid to wash")
+  tab.click("Save statement")
+  expect labels(tab) == ["Kept back", "Kept back", "Backs the account"]
+  tab.click("Remove “Well groomed.”")
+  tab.click("Remove")
+  expect labels(tab) == ["Kept back", "Backs the account"]
+}
+
+test "a document that isn't cited keeps its number, unless it's kept back too" {
+  tab = with_report_kept_back()
+  add_document(tab, "Pharmacy list")
+  add_document(tab, "Clinic letter")
+  add_statement(tab, "Clinic letter", "Unable to cook.", "Cooking", "(e) Cannot cook at all")
+  expect read(tab, "Evidence", ".stamp") == ["Kept back", "E1", "E2", "E3"]
+  expect cited(tab) == [
+    "E1, Diary", "E3, Clinic letter",
+    "E1", "Diary. Cited in ground 1.",
+    "E3", "Clinic letter. Cited in ground 1.",
+  ]
+
+  toggle(tab, "Pharmacy list")
+  expect read(tab, "Evidence", ".stamp") == ["Kept back", "E1", "Kept back", "E2"]
+  expect cited(tab) == [
+    "E1, Diary", "E2, Clinic letter",
+    "E1", "Diary. Cited in ground 1.",
+    "E2", "Clinic letter. Cited in ground 1.",
+  ]
+}
+
+test "the box is saved with its document, outlasts a correction, and removal still asks" {
+  tab = case_at("Evidence", report_and_diary())
+  tab.click("Correct {report}")
+  tab.click(box)
+  tab.click("Cancel")
+  expect cards(tab) == ["E1", report, "E2", "Diary"]
+
+  toggle(tab, report)
+  tab.click("Correct {report}")
+  expect tab.is_checked(box)
+  tab.type("Title", "Crisis report")
+  tab.click("Save document")
+  expect cards(tab) == ["Kept back", "Crisis report", "E1", "Diary"]
+
+  tab.click("Remove Crisis report")
+  expect tab.is_visible("Its 1 statement will go too.")
+  tab.click("Remove")
+  expect cards(tab) == ["E1", "Diary"]
+}
+
+test "a ground that only kept-back documents backed is marked, and unsupported on every screen" {
+  tab = with_report_kept_back()
+  toggle(tab, "Diary")
+  expect tab.texts(css(".gaps, .empty")) == ["No document yet backs the account of “Cooking”."]
+  expect read(tab, "Findings", "td .badge") == ["No evidence"]
+  expect read(tab, "Routes", ".on-documents p, .routes small")
+    == ["On the documents alone: 4 points, no award.", "10 points · 1 without evidence"]
+  expect cited(tab) == ["No supporting evidence. This ground rests on my own account alone."]
+  expect tab.is_visible("No documents are cited.")
+}
+
+test "a milder diary gives a fallback once the report is kept back, unless it's kept back too" {
+  var case = report_and_diary()
+  case.evidence.put_statement(Statement { ..case.evidence.statements[1], level: :d })
+  tab = case_at("Evidence", case)
+  toggle(tab, report)
+  go(tab, "Routes")
+  tab.click("Also argue Cooking (d), +3")
+  expect cited(tab)[..2]
+    == ["No supporting evidence for (e). That rests on my own account alone.", "E1, Diary"]
+  with_fallback = downloaded(tab)
+
+  toggle(tab, "Diary")
+  expect labels(tab) == ["Kept back", "Kept back", "Contradiction"]
+  expect cited(tab) == ["No supporting evidence. This ground rests on my own account alone."]
+  toggle(tab, "Diary")
+  expect downloaded(tab) == with_fallback
+}
+
+test "a kept-back statement that omits the risk has neither that label nor that mark" {
+  var case = report_and_diary()
+  case.evidence.remove_document(30)
+  case.evidence.put_statement(Statement { ..case.evidence.statements[0], when: :bad_days })
+  case.change_entry(:cooking, entry => {
+    entry.account = Account { bad_days: 2, good_day: :b, bad_day: :e, is_risky: true }
+  })
+
+  tab = case_at("Evidence", case)
+  expect labels(tab) == ["Doesn’t mention the risk"]
+  toggle(tab, report)
+  expect labels(tab) == ["Kept back"]
+  expect cited(tab) == ["No supporting evidence. This ground rests on my own account alone."]
+}
