@@ -1,7 +1,7 @@
 // Follows a document that's kept back through every screen that it touches.
 import test_tabs { BrowserTab, css, open_tab }
 import time
-import ./helpers { case_at, case_with, go, read }
+import ./helpers { case_at, case_with, example_at, go, read }
 import ./rules/account { Account }
 import ./rules/case { Case }
 import ./rules/evidence { Document, Statement }
@@ -76,6 +76,8 @@ fn cards(tab: BrowserTab) -> List<Text> { read(tab, "Evidence", ".exhibit :is(.s
 
 fn labels(tab: BrowserTab) -> List<Text> { read(tab, "Evidence", ".statement .badge") }
 
+fn reminders(tab: BrowserTab) -> List<Text> { read(tab, "Appeal", ".reminders li") }
+
 // The letter's citations and marks, and then its list of documents.
 fn cited(tab: BrowserTab) -> List<Text> {
   read(tab, "Appeal", ".letter :is(cite, .marked, h3 ~ .detail > *)")
@@ -106,6 +108,7 @@ test "the letter argues the same ground without the report, and the diary become
   expect cited(tab) == ["E1, Diary", "E1", "Diary. Cited in ground 1."]
   expect tab.has_text(css(".letter"), "I should have 10 points, which means the lower rate.")
   expect downloaded(tab).contains("E1: Diary. Cited in ground 1.")
+  expect reminders(tab) == ["You’ve kept back 1 document"]
 }
 
 test "nothing of the report is on the screen, on paper, in the copy or in the download" {
@@ -145,6 +148,7 @@ test "the report stays kept back after a reload and in a file, and unticking it 
   expect_report_kept_back(other)
   toggle(other, report)
   expect downloaded(other) == at_first
+  expect reminders(other) == []
 }
 
 test "the report's statements can be added, corrected and removed, and are still checked" {
@@ -155,6 +159,7 @@ test "the report's statements can be added, corrected and removed, and are still
   expect labels(tab) == ["Kept back", "Kept back", "Contradiction", "Backs the account"]
   expect read(tab, "Findings", "h2.later") == ["1 contradiction"]
   expect tab.texts(css(".flags .detail"))[0].starts_with("{report}: “Well groomed.”")
+  expect reminders(tab) == ["1 contradiction to look at", "You’ve kept back 1 document"]
   expect downloaded(tab) == before
 
   go(tab, "Evidence")
@@ -186,6 +191,7 @@ test "a document that isn't cited keeps its number, unless it's kept back too" {
     "E1", "Diary. Cited in ground 1.",
     "E2", "Clinic letter. Cited in ground 1.",
   ]
+  expect reminders(tab) == ["You’ve kept back 2 documents"]
 }
 
 test "the box is saved with its document, outlasts a correction, and removal still asks" {
@@ -250,4 +256,26 @@ test "a kept-back statement that omits the risk has neither that label nor that 
   toggle(tab, report)
   expect labels(tab) == ["Kept back"]
   expect cited(tab) == ["No supporting evidence. This ground rests on my own account alone."]
+}
+
+test "the reminder comes last, and leads to Evidence" {
+  tab = example_at("Routes")
+  tab.click("Dispute Using stairs")
+  toggle(tab, "Care diary")
+  expect reminders(tab) == [
+    "No evidence supports grounds 2, 4 and 5",
+    "3 contradictions to look at",
+    "You’ve left out 1 dispute",
+    "You’ve kept back 1 document",
+  ]
+  tab.click("You’ve kept back 1 document")
+  expect tab.texts(css("h1")) == ["The evidence"]
+}
+
+test "neither the download nor the printout says that anything was kept back" {
+  tab = with_report_kept_back()
+  expect not downloaded(tab).lower_ascii().contains("kept back")
+  expect tab.screen().contains("kept back")
+  tab.set_printing(true)
+  expect not tab.screen().lower_ascii().contains("kept back")
 }

@@ -19,6 +19,7 @@ pub type Reminder =
   | could_secure(part: Part, rate: Rate)
   | contradictions(count: Int)
   | left_out(count: Int)
+  | kept_back(count: Int)
 
 pub fn reminders(case: Case, today: time.Date?) -> List<Reminder> {
   // The first reminder says so if the decision is over 30 days old, or is yet to come.
@@ -51,6 +52,14 @@ pub fn reminders(case: Case, today: time.Date?) -> List<Reminder> {
     if reminder is :could_secure(part, rate) { fallbacks.rate_to_secure(case, part) == rate }
   }
 
+  // The last reminder counts the documents that are kept back, if there are any.
+  spec withheld = case.evidence.documents.count(document => document.is_kept_back)
+  claim if withheld > 0 {
+    result.last() == some(:kept_back(withheld))
+  } else {
+    every reminder in result { reminder is not :kept_back(_) }
+  }
+
   var found = List<Reminder>()
   if check_date(case, today) is some(reminder) { found.push(reminder) }
   for part in Part.all {
@@ -81,6 +90,9 @@ pub fn reminders(case: Case, today: time.Date?) -> List<Reminder> {
   left_out =
     Part.all.sum(part => scoring.disputed(case, part).size() - scoring.chosen(case, part).size())
   if left_out > 0 { found.push(:left_out(left_out)) }
+
+  kept_back = case.evidence.documents.count(document => document.is_kept_back)
+  if kept_back > 0 { found.push(:kept_back(kept_back)) }
   found
 }
 

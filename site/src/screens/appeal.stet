@@ -99,5 +99,6 @@ fn word(reminder: Reminder) -> (Step, Text) {
     :contradictions(count) =>
       (:findings, "{count.with_noun("contradiction", "contradictions")} to look at")
     :left_out(count) => (:routes, "You’ve left out {count.with_noun("dispute", "disputes")}")
+    :kept_back(count) => (:evidence, "You’ve kept back {count.with_noun("document", "documents")}")
   }
 }
