@@ -279,3 +279,27 @@ test "neither the download nor the printout says that anything was kept back" {
   tab.set_printing(true)
   expect not tab.screen().lower_ascii().contains("kept back")
 }
+
+test "a correction that was begun earlier doesn't send what another tab has since kept back" {
+  tab = case_at("Evidence", report_and_diary())
+  tab.click("Correct {report}")
+  tab.type("Title", "Crisis report")
+
+  other = open_tab("/")
+  toggle(other, report)
+  expect tab.is_checked(box)
+  tab.click("Save document")
+  expect cards(other) == ["Kept back", "Crisis report", "E1", "Diary"]
+}
+
+test "a box that another tab ticked can still be unticked" {
+  tab = case_at("Evidence", report_and_diary())
+  tab.click("Correct {report}")
+
+  other = open_tab("/")
+  toggle(other, report)
+  tab.click(box)
+  toggle(other, "Diary")
+  tab.click("Save document")
+  expect cards(other) == ["E1", report, "Kept back", "Diary"]
+}

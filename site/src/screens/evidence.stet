@@ -171,6 +171,13 @@ view DocumentForm(start: Document, on.close) {
     await router.ask_before_leaving("Leave without saving this document?")
   }
 
+  // If another tab keeps this document back, saving a correction here mustn't quietly undo that.
+  task follow_other_tabs {
+    run while desk.case.evidence.is_kept_back(:document(start.id))
+
+    @draft.is_kept_back = true
+  }
+
   fn save() {
     document = Document {
       ..@draft,
