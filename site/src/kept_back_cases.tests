@@ -303,3 +303,43 @@ test "a box that another tab ticked can still be unticked" {
   tab.click("Save document")
   expect cards(other) == ["E1", report, "Kept back", "Diary"]
 }
+
+test "the example has nothing kept back, and a new document's box starts unticked" {
+  tab = example_at("Appeal")
+  expect tab.texts(css(".letter h3 ~ .detail > *")) == [
+    "E1",
+    "Rheumatology clinic letter, Dr Anand, 14 September 2026. Cited in grounds 1 and 6.",
+    "E2",
+    "Care diary, Nina Whitlock, daughter, 30 October 2026. Cited in ground 4.",
+    "E3",
+    "Home visit report, J. Okoro, occupational therapist, 3 August 2026. Cited in ground 3.",
+  ]
+  expect read(tab, "Evidence", ".stamp") == ["E1", "E2", "E3"]
+  tab.click("Add a document")
+  expect not tab.is_checked(box)
+}
+
+const file_from_before_the_box = `{"appeal_case":{"claimant":"Ivo Marsh","reference":"R-7","decided_on":"2027-02-20","entries":[["walking",{"awarded":"a","account":{"bad_days":7,"bad_day":"d","is_risky":false},"is_left_out":false,"is_fallback_ticked":false}],["stairs",{"awarded":"a"}],["journeys",{"awarded":"a"}]],"evidence":{"documents":[{"id":1,"title":"Note","author":"Dr Amis"}],"statements":[{"id":1,"activity":"walking","source":{"document":1},"words":"Stops.","page":"2","level":"d","when":"most_days","tells_of_risk":false}]},"is_example":false}}`
+
+test "a file from before the box opens with nothing kept back, and gives the letter that it did" {
+  tab = open_elsewhere(file_from_before_the_box.bytes)
+  expect cards(tab) == ["E1", "Note"]
+  expect downloaded(tab).lines().filter(line => not line.is_empty() and not line.starts_with("--"))
+    == [
+      "Grounds of appeal",
+      "Claimant: Ivo Marsh",
+      "Reference: R-7",
+      "Date of decision: 20 February 2027",
+      "I appeal against the decision on my claim for Everyday Support Payment.",
+      "What I ask for",
+      "Getting around: the decision gave me 0 points, which means no award. On ground 1, with the other findings unchanged, I should have 9 points, which means the lower rate. The 8 points for the lower rate are reached by ground 1 alone.",
+      "Ground 1: Walking",
+      "The decision found (a) “Can walk more than 200 metres”, for 0 points. It should have found (d) “Can walk 20 metres at most”, for 9 points.",
+      "Every day, I can walk 20 metres at most. Description (d) counts because it is true on most days.",
+      "    “Stops.”",
+      "    (E1, Note, page 2)",
+      "Evidence relied on",
+      "E1: Note, Dr Amis. Cited in ground 1.",
+      "Signed: ____________________    Date: ____________",
+    ]
+}
