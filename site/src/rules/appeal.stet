@@ -158,13 +158,15 @@ spec fn is_faithful(case: Case, ground: Ground) -> Bool {
 }
 
 // A quote is a statement in the case, unchanged, from the claimant or from the document that it
-// cites.
+// cites, under the number that the screens show.
 spec fn is_supplied(case: Case, quote: Quote) -> Bool {
-  case.evidence.statements.has(quote.statement) and match quote.exhibit {
-    none => quote.statement.source == :claimant
-    some(exhibit) => quote.statement.source == :document(exhibit.document.id)
-      and case.evidence.not_kept_back().get(exhibit.number - 1) == exhibit.document
-  }
+  case.evidence.statements.has(quote.statement)
+    and quote.exhibit == case.evidence.exhibit_for(quote.statement.source)
+    and match quote.exhibit {
+      none => quote.statement.source == :claimant
+      some(exhibit) => quote.statement.source == :document(exhibit.document.id)
+        and case.evidence.not_kept_back().get(exhibit.number - 1) == exhibit.document
+    }
 }
 
 pub proof fn quotes_are_sound(case: Case, grounds: [Ground], ground: Ground) {
@@ -177,4 +179,15 @@ pub proof fn quotes_are_sound(case: Case, grounds: [Ground], ground: Ground) {
     ground.quotes.map(quote => quote.statement)[i] == ground.quotes[i].statement
       and support.is_quotable(case, ground.quotes[i].statement)
   }
+}
+
+// Whatever is kept back, the same grounds are argued, under the same numbers.
+pub proof fn evidence_changes_no_ground(case: Case, other: Case) {
+  require identical(case.entries, other.entries)
+  claim grounds(case).map(ground => ground.activity)
+    == grounds(other).map(ground => ground.activity)
+
+  prove every activity: Activity { is_argued(case, activity) == is_argued(other, activity) }
+
+  filter_same(Activity.all, it => is_argued(case, it), it => is_argued(other, it))
 }

@@ -71,6 +71,15 @@ pub fn Evidence.put_document(edit self, take document: Document) {
   claim @documents.has(old document) and @statements == old @statements
   claim every other in old @documents { other.id == (old document).id or @documents.has(other) }
 
+  // A correction, such as keeping a document back, moves no document and changes no other.
+  claim every at in 0..(old @documents).size {
+    if (old @documents)[at].id == (old document).id {
+      @documents.size == (old @documents).size and every i in 0..@documents.size {
+        @documents[i] == if i == at { old document } else { (old @documents)[i] }
+      }
+    }
+  }
+
   match @documents.find_where(other => other.id == document.id) {
     some(position) => @documents[position] = document
     none => @documents.push(document)
@@ -171,5 +180,6 @@ pub fn Evidence.exhibit_for(self, source: Source) -> Exhibit? {
   position = try @documents.find_where(document => document.id == id)
   if @documents[position].is_kept_back { return none }
   earlier = @documents[..position].count(document => not document.is_kept_back)
+  proof filter_join(@documents[..position], @documents[position..], it => not it.is_kept_back)
   Exhibit { number: earlier + 1, document: @documents[position] }
 }

@@ -313,7 +313,8 @@ proof fn count_marks(case: Case, grounds: [Ground]) {
   }
 }
 
-// Nothing is quoted that's blank, or that the claimant didn't supply.
+// Nothing is quoted that's blank, that the claimant didn't supply, or that's kept back. Each quote
+// cites its own source, under the number that the screens show.
 pub proof fn every_quote_was_supplied(case: Case, grounds: [Ground]) {
   require appeal.are_grounds_of(case, grounds)
   claim every line in whole(case, grounds) { is_fair_quote(case, line) }
@@ -353,6 +354,22 @@ spec fn is_fair_quote(case: Case, line: Line) -> Bool {
     statement.words == words
       and not shows_nothing(statement.words)
       and statement.source is :claimant | :document(_)
+      and line == quoted(Quote { statement, exhibit: case.evidence.exhibit_for(statement.source) })
+      and every document in case.evidence.documents {
+        not document.is_kept_back or statement.source != :document(document.id)
+      }
+  }
+}
+
+// Nor is a document listed that's kept back, or under another number than the screens show.
+pub proof fn nothing_kept_back_is_listed(case: Case, grounds: [Ground]) {
+  claim every line in enclosures(case, grounds) {
+    line is not :detail(_, _) or any document in case.evidence.documents {
+      not document.is_kept_back
+        and case.evidence.exhibit_for(:document(document.id)) is some(exhibit)
+        and exhibit.document == document
+        and enclosure(exhibit, grounds).has(line)
+    }
   }
 }
 
