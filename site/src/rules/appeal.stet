@@ -187,7 +187,5 @@ pub proof fn evidence_changes_no_ground(case: Case, other: Case) {
   claim grounds(case).map(ground => ground.activity)
     == grounds(other).map(ground => ground.activity)
 
-  prove every activity: Activity { is_argued(case, activity) == is_argued(other, activity) }
-
   filter_same(Activity.all, it => is_argued(case, it), it => is_argued(other, it))
 }

@@ -281,6 +281,7 @@ pub proof fn unticking_restores_the_letter(case: Case, document: Document) {
   require case.evidence.documents.has(document), not document.is_kept_back
   claim letter(ticked_and_unticked(case, document)) == letter(case)
 
+  // The whole case is as it was, down to the order of its documents.
   prove identical(ticked_and_unticked(case, document), case)
 }
 

@@ -336,7 +336,6 @@ proof fn ground_quotes_fairly(case: Case, grounds: [Ground], ground: Ground) {
   }
 
   appeal.quotes_are_sound(case, grounds, ground)
-  prove every quote in ground.quotes { is_fair_quote(case, quoted(quote)) }
   prove every line in ground.quotes.map(quoted) { is_fair_quote(case, line) }
   if ground.fallback is some(fallback) {
     prove every quote in fallback.quotes {
