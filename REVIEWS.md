@@ -43,3 +43,47 @@ README.md names most of these gaps. I tried each, and each could hurt a claimant
 - **Files:** saving, erasing and reopening gave the same case and letter, with markup, emoji and line breaks in the text. Files that were empty, cut short or doubled were refused, and so were a repeated id and 8 bad days. One with a byte order mark opened.
 - **Printing** in dark mode gives dark text, and a toast isn't printed.
 - **With 100 documents and 2,000 statements,** each step opened in under 0.7 seconds (one run each).
+
+## 9 January 2027, second review, of 629a77a
+
+I looked where the review above didn't: Findings and the contradictions, the all-clear, printed pages, touch, and browsers with unusual settings. I tried the built page in Chromium, and found three bugs. The code hasn't changed since that review, so its two are still open.
+
+Unless an input says otherwise, every activity is awarded (a) with an account of (a) every day, and the name, the reference and a recent date are given.
+
+### Bugs, worst first
+
+**1. The page says that nothing conflicts when statements tell of a risk of harm and the account doesn't, even where that decides the award.**
+
+- **Input:** Cooking is awarded (b), with (d) every day, and a GP's letter backs that. Washing is awarded (b), with good days of (b) and 3 bad days of (e). Leave the account's "On a bad day, trying this alone would risk harm" unticked, as it starts. Add two statements that fit Washing (e) on bad days, each with "Says that trying alone would risk harm" ticked: the GP's "Must never wash alone in a flare", and the claimant's own "I would fall".
+- **Right answer:** the adviser is told that the statements and the account differ about the risk. SPEC.md says that the form finds contradictions. If the unticked box means no, the claimant contradicts herself, and if it's unanswered, something is missing. Either way the all-clear is false.
+- **What it did:** Findings had "No contradictions", and Washing was "Agreed". Routes had "No route to the lower rate", with "the account reaches 7 at most". Appeal had "Nothing is missing, and nothing conflicts." Ticking the account's box gave a fully backed route to the lower rate, which is £70 a week.
+
+**2. Findings says "Can’t raise the award" of a dispute that the letter's alternative needs for the award.**
+
+- **Input:** Cooking is awarded (b), with (e) every day. Washing is awarded (d), and its account agrees. Taking medicines is awarded (a), with (b) every day. A GP's letter has two statements about most days, which fit Cooking (d) and Taking medicines (b). On Routes, tick "Also argue Cooking (d), +3".
+- **Right answer:** Taking medicines isn't ruled out. SPEC.md says that the form finds which disputed findings could change the award. If the tribunal accepts the fallback, this dispute makes the difference between 9 points and 10, which is £70 a week.
+- **What it did:** Findings said that Taking medicines "Can’t raise the award", while the letter counted it to reach "In the alternative… 10 points, which means the lower rate". I followed Findings, and pressed "Argue only this" on the only route, Cooking. The alternative fell to "9 points, which would not change the award". Routes showed the lower total, but the only new reminder was "You’ve left out 1 dispute".
+
+**3. An Arabic quote that has an English word in it is shown out of order in the letter.** This one is minor, and is like the second bug of the review above.
+
+- **Input:** in the example, correct the claimant's words on Cooking to `لا أستطيع الطبخ بعد Methotrexate لمدة يومين.` That's "I can't cook after Methotrexate for two days."
+- **Right answer:** the words read in the order that they were said, since the letter gives them as her own.
+- **What it did:** the two Arabic halves changed places. Read from the right, the letter on the screen has "for two days Methotrexate I can't cook after".
+
+### For the owner to decide
+
+1. **Two answers that are hard to square aren't flagged if the claim rests on a risk.** Walking had good days of (b) and 3 risky bad days of (e), "Cannot walk at all", with a document behind it. Using stairs was (a) every day. The letter claimed 12 points, and got the all-clear. With 4 bad days, it's a contradiction.
+2. **The question before a removal can be out of date.** One tab asked "Remove “Spare”?" of a document with no statements. Another tab then moved a statement to it. The question stayed the same, and Remove took that statement too.
+3. **A slip in a file that's mended by hand can send a kept-back document.** With `is_kept_back` misspelt, or set to `null`, the file opened without a word, and the document was no longer kept back. README.md tells advisers to mend some files by hand.
+4. **A document's date can be in the future.** I typed 2062 for 2026, and the letter listed "3 June 2062" with no reminder.
+5. **An appeal that can't change the award gets the all-clear,** as in bug 1. The letter does say "which would not change the award".
+
+### What held
+
+- **Findings' last column agreed with a model of my own in 200 generated cases,** which had all seven labels but no fallbacks. Sorting the table kept each row together.
+- **Printing to PDF:** on A4 and US Letter, with a quote that's longer than a page, and with the Scheme open. With "Close this case?" open, the question is printed in place of the letter.
+- **Typing:** in the middle of a name, with an input method, and with undo. Control characters and line breaks survive a reload. A document's date is refused if it's partial or impossible, or has a year of two or five digits.
+- **Double taps** at four sizes, and slow double clicks, changed no answer. No step overflows at 320 pixels wide.
+- **Browsers:** plain HTTP, a frozen tab, Back to a page whose case had been replaced, and site data that's blocked, or cleared while in use. An unreadable case is reported, and the next erasing removes its spare copy.
+- **Files** in Windows-1252 or UTF-16, or with a repeated key or activity, were refused.
+- **With 100 documents and 2,000 statements,** a keystroke took about 30 ms, and keeping a document back took 0.6 seconds (one run each).
