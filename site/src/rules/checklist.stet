@@ -52,6 +52,14 @@ pub fn reminders(case: Case, today: time.Date?) -> List<Reminder> {
     if reminder is :could_secure(part, rate) { fallbacks.rate_to_secure(case, part) == rate }
   }
 
+  // There's never an all-clear while anyone tells of a risk that an account with bad days doesn't.
+  claim every statement in case.evidence.statements {
+    account = case.entry(statement.activity).account
+    if statement.tells_of_risk and account.bad_days is some(1..=7) and not account.is_risky {
+      any reminder in result { reminder is :contradictions(_) }
+    }
+  }
+
   // The last reminder counts the documents that are kept back, if there are any.
   spec withheld = case.evidence.documents.count(document => document.is_kept_back)
   claim if withheld > 0 {
