@@ -38,6 +38,11 @@ fn explain(case: Case, flag: Flag) -> Explanation {
       detail: "{reading(case, statement)}, but the decision found {description(activity, awarded)}.",
       advice: "Raise it at the hearing. The claimant didn’t supply it, so it isn’t in the letter.",
     }
+    :untold_risk(statement) => Explanation {
+      title: "A statement tells of a risk that the account doesn’t",
+      detail: "{quoted(case, statement)} That says that trying alone would risk harm, but the account’s box for that is unticked.",
+      advice: "Ask the claimant whether trying this alone on a bad day would risk harm.",
+    }
     :unlike(other, told) => Explanation {
       title: "Two answers are hard to square",
       detail: "On most days the account has {description(activity, told)}, and yet {description(other, :a)}.",
@@ -47,8 +52,11 @@ fn explain(case: Case, flag: Flag) -> Explanation {
 }
 
 fn reading(case: Case, statement: Statement) -> Text {
-  source = source_name(case.evidence, statement.source)
-  "{source}: “{statement.words}” That fits ({statement.level.name}) on {statement.when.phrase}"
+  "{quoted(case, statement)} That fits ({statement.level.name}) on {statement.when.phrase}"
+}
+
+fn quoted(case: Case, statement: Statement) -> Text {
+  "{source_name(case.evidence, statement.source)}: “{statement.words}”"
 }
 
 pub view Flags(flags: [Flag], shows_activity: Bool = true) {

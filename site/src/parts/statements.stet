@@ -4,7 +4,7 @@ import widgets/dialog
 import ../desk
 import ../rules/blanks { shows_nothing }
 import ../rules/case { Case }
-import ../rules/contradictions { check_statement }
+import ../rules/contradictions { contradictions_in }
 import ../rules/evidence { Source, Statement, is_from_claimant }
 import ../rules/fallbacks
 import ../rules/scheme { Activity, Level }
@@ -118,7 +118,7 @@ fn tags(case: Case, statement: Statement, fallback: Level?) -> List<Tag> {
       fallback is some(level) and fallbacks.fits(case, statement, statement.activity, level)
     :omits_risk => is_quotable and omits_risk
     :kept_back => case.evidence.is_kept_back(statement.source)
-    :contradiction => check_statement(case, statement) is not none
+    :contradiction => not contradictions_in(case, statement).is_empty()
     :outside => not is_from_claimant(statement.source)
   })
 }

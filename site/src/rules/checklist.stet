@@ -93,6 +93,17 @@ pub fn reminders(case: Case, today: time.Date?) -> List<Reminder> {
   }
 
   flags = contradictions.all_flags(case)
+  prove every statement in case.evidence.statements {
+    flag = contradictions.Flag {
+      activity: statement.activity,
+      contradiction: :untold_risk(statement),
+    }
+
+    if contradictions.contradictions_in(case, statement).has(flag.contradiction) {
+      contradictions.flags_for(case, statement.activity).has(flag) and flags.has(flag)
+    }
+  }
+
   if not flags.is_empty() { found.push(:contradictions(flags.size)) }
 
   left_out =

@@ -12,20 +12,35 @@ pub type Contradiction =
   | milder(statement: Statement, told: Level)
   | harsher(statement: Statement, told: Level)
   | assessor_saw_more(statement: Statement, awarded: Level)
+  // A statement tells of a risk of harm, and an account that has bad days doesn't.
+  | untold_risk(statement: Statement)
   // The account has great difficulty here, and none in an activity that takes the same abilities.
   | unlike(other: Activity, told: Level)
 
 pub data Flag { activity: Activity, contradiction: Contradiction }
 
 pub fn all_flags(case: Case) -> List<Flag> {
+  claim every activity: Activity {
+    every flag in flags_for(case, activity) { result.has(flag) }
+  }
+
   Activity.all.flat_map(activity => flags_for(case, activity))
 }
 
 pub fn flags_for(case: Case, activity: Activity) -> List<Flag> {
+  // Whatever is found in a statement is listed under its activity.
+  claim every statement in case.evidence.statements {
+    if statement.activity == activity {
+      every contradiction in contradictions_in(case, statement) {
+        result.has(Flag { activity, contradiction })
+      }
+    }
+  }
+
   var found = List<Contradiction>()
   if case.entry(activity).account.is_back_to_front() { found.push(:back_to_front) }
   found.append(
-    case.evidence.about(activity).filter_map(statement => check_statement(case, statement))
+    case.evidence.about(activity).flat_map(statement => contradictions_in(case, statement))
   )
   if check_related(case, activity) is some(clash) { found.push(clash) }
 
@@ -34,7 +49,28 @@ pub fn flags_for(case: Case, activity: Activity) -> List<Flag> {
   found.map(contradiction => Flag { activity, contradiction })
 }
 
-pub fn check_statement(case: Case, statement: Statement) -> Contradiction? {
+pub fn contradictions_in(case: Case, statement: Statement) -> List<Contradiction> {
+  // Whoever tells of a risk contradicts an account that has bad days, and its box unticked.
+  spec week = case.entry(statement.activity).account
+  claim result.has(:untold_risk(statement))
+    == (statement.tells_of_risk and week.bad_days is some(1..=7) and not week.is_risky)
+
+  // That hides no other contradiction.
+  claim if check_statement(case, statement) is some(clash) { result.has(clash) }
+
+  var found = List<Contradiction>()
+  if check_statement(case, statement) is some(clash) { found.push(clash) }
+
+  account = case.entry(statement.activity).account
+  if statement.tells_of_risk and not account.is_risky and (account.bad_days else 0) > 0 {
+    found.push(:untold_risk(statement))
+  }
+
+  found
+}
+
+// Compares the description that a statement fits with the account's, or the decision's.
+fn check_statement(case: Case, statement: Statement) -> Contradiction? {
   // The assessor contradicts the decision just by recording more than it gave, on days that count.
   spec entry = case.entry(statement.activity)
   claim if statement.source == :assessor {

@@ -185,12 +185,13 @@ test "the assessor on bad days is a contradiction once they count, and is never 
   saw_more = "The assessor recorded more than the decision gave"
   no_conflict = "Nothing that’s been entered so far conflicts with anything else."
   unchecked = "1 statement can’t be checked until more of the account or the decision is entered."
-  weeks: List<(Days?, Bool, Str)> = [
-    (4, false, saw_more),
-    (2, true, saw_more),
-    (3, false, no_conflict),
-    (1, true, no_conflict),
-    (none, true, unchecked),
+  untold = "A statement tells of a risk that the account doesn’t"
+  weeks: List<(Days?, Bool, List<Text>)> = [
+    (4, false, [saw_more, untold]),
+    (2, true, [saw_more]),
+    (3, false, [untold]),
+    (1, true, [no_conflict]),
+    (none, true, [unchecked]),
   ]
   (bad_days, is_risky, said) = each(weeks)
   var case = case_with([(:walking, :a, :b)])
@@ -211,7 +212,7 @@ test "the assessor on bad days is a contradiction once they count, and is never 
   })
 
   tab = case_at("Findings", case)
-  expect tab.texts(css(".flags strong, main > p")) == [said]
+  expect tab.texts(css(".flags strong, main > p")) == said
   tab.click("Appeal")
   expect without_assessor.size == 1 and tab.texts(css(".letter")) == without_assessor
 }
