@@ -118,3 +118,51 @@ test "it counts beside the statement's other contradiction, under one label" {
   expect washing_labels(tab) == ["Contradiction", "Contradiction"]
   expect reminders(tab) == ["3 contradictions to look at"]
 }
+
+const hard_to_square = "Two answers are hard to square"
+
+// She can't walk at all on her risky bad days, and climbs stairs unaided every day.
+fn risky_walking(bad_days: Days = 3) -> Case {
+  var case = case_with([(:walking, :b, :b)])
+  case.change_entry(:walking, entry => {
+    entry.account = Account { bad_days, good_day: :b, bad_day: :e, is_risky: true }
+  })
+
+  case.evidence.put_document(gp_letter)
+  case.evidence.put_statement(Statement { ..never_alone, activity: :walking, words: "Falls" })
+  case
+}
+
+fn details(case: Case) -> List<Text> { case_at("Findings", case).texts(css(".flags .detail")) }
+
+const and_yet = "“Cannot walk at all”, and yet (a) “Can climb a flight of stairs unaided”."
+
+test "a difficulty that counts by its risk is hard to square with ease on every day" {
+  tab = case_at("Findings", risky_walking())
+  expect tab.texts(css("h2, .flags :is(a, strong, .detail)"))
+    == ["1 contradiction", "Walking", hard_to_square, "On bad days the account has (e) {and_yet}"]
+  expect reminders(tab) == ["1 contradiction to look at"]
+  expect tab.has_text(css(".letter"), "I should have 12 points")
+}
+
+test "it's about most days from 4 bad days, and isn't flagged with 1" {
+  expect details(risky_walking(bad_days: 4)) == ["On most days the account has (e) {and_yet}"]
+  expect details(risky_walking(bad_days: 1)) == []
+}
+
+test "it isn't flagged if the other activity has bad days of its own" {
+  var case = risky_walking()
+  case.change_entry(:stairs, entry => {
+    entry.account = Account { bad_days: 3, good_day: :a, bad_day: :d }
+  })
+
+  expect details(case) == []
+}
+
+test "a pair that's hard to square on good days and on bad days counts once" {
+  var case = risky_walking()
+  case.change_entry(:walking, entry => entry.account.good_day = :d)
+  expect details(case) == [
+    "On most days the account has (d) “Can walk 20 metres at most”, and yet (a) “Can climb a flight of stairs unaided”.",
+  ]
+}
