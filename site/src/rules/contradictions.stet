@@ -37,6 +37,15 @@ pub fn flags_for(case: Case, activity: Activity) -> List<Flag> {
     }
   }
 
+  // However (d) or (e) comes to count, it never passes beside a like activity that's always easy.
+  claim every (hard, easy) in like_activities() {
+    if activity == hard
+        and case.entry(hard).account.counted() is some(:d | :e)
+        and case.entry(easy).account.days_at(:a) == 7 {
+      any flag in result { flag.contradiction is :unlike(other, _) and other == easy }
+    }
+  }
+
   var found = List<Contradiction>()
   if case.entry(activity).account.is_back_to_front() { found.push(:back_to_front) }
   found.append(
@@ -114,6 +123,11 @@ fn told_for(account: Account, when: When) -> Level? {
     :bad_days if account.bad_days != 0 => account.bad_day
     else => account.on_most_days()
   }
+}
+
+// The pairs are spelled out, so that a slip in the table can't change the claims too.
+spec fn like_activities() -> [(Activity, Activity)] {
+  [(:eating, :cooking), (:dressing, :washing), (:walking, :stairs)]
 }
 
 table related(activity: Activity) -> Activity? {
