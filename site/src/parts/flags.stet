@@ -43,9 +43,9 @@ fn explain(case: Case, flag: Flag) -> Explanation {
       detail: "{quoted(case, statement)} That says that trying alone would risk harm, but the account’s box for that is unticked.",
       advice: "Ask the claimant whether trying this alone on a bad day would risk harm.",
     }
-    :unlike(other, told) => Explanation {
+    :unlike(other, told, when) => Explanation {
       title: "Two answers are hard to square",
-      detail: "On most days the account has {description(activity, told)}, and yet {description(other, :a)}.",
+      detail: "On {when.phrase} the account has {description(activity, told)}, and yet {description(other, :a)}.",
       advice: "Ask how the claimant manages “{other.title}”.",
     }
   }

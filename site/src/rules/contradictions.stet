@@ -15,7 +15,7 @@ pub type Contradiction =
   // A statement tells of a risk of harm, and an account that has bad days doesn't.
   | untold_risk(statement: Statement)
   // The account has great difficulty here, and none in an activity that takes the same abilities.
-  | unlike(other: Activity, told: Level)
+  | unlike(other: Activity, told: Level, when: When)
 
 pub data Flag { activity: Activity, contradiction: Contradiction }
 
@@ -42,7 +42,7 @@ pub fn flags_for(case: Case, activity: Activity) -> List<Flag> {
     if activity == hard
         and case.entry(hard).account.counted() is some(:d | :e)
         and case.entry(easy).account.days_at(:a) == 7 {
-      any flag in result { flag.contradiction is :unlike(other, _) and other == easy }
+      any flag in result { flag.contradiction is :unlike(other, _, _) and other == easy }
     }
   }
 
@@ -139,7 +139,16 @@ table related(activity: Activity) -> Activity? {
 
 fn check_related(case: Case, activity: Activity) -> Contradiction? {
   other = try related(activity)
-  told = try case.entry(activity).account.on_most_days()
-  is_easy = case.entry(other).account.on_most_days() == :a
-  if told.is_above(:c) and is_easy { :unlike(other, told) } else { none }
+  (hard, easy) = (case.entry(activity).account, case.entry(other).account)
+  usual = try hard.on_most_days()
+  if usual.is_above(:c) and easy.on_most_days() == :a { return :unlike(other, usual, :most_days) }
+
+  // A few bad days may be bad for both, so they clash only with a week that's easy throughout.
+  counted = try hard.counted()
+  is_always_easy = easy.days_at(:a) == days_in_week
+  if counted.is_above(:c) and hard.rests_on_risk() and is_always_easy {
+    :unlike(other, counted, :bad_days)
+  } else {
+    none
+  }
 }

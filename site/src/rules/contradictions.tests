@@ -52,7 +52,8 @@ test "needing to be fed doesn't fit with cooking unaided" {
   case.change_entry(:eating, entry => entry.account = Account { bad_days: 7, bad_day: :e })
   expect all_flags(case).is_empty()
   case.change_entry(:cooking, entry => entry.account = Account { bad_days: 0, good_day: :a })
-  expect all_flags(case) == [Flag { activity: :eating, contradiction: :unlike(:cooking, :e) }]
+  expect all_flags(case)
+    == [Flag { activity: :eating, contradiction: :unlike(:cooking, :e, :most_days) }]
 }
 
 test "using stairs unaided is questioned from a walk of 20 metres, and not from 50" {
@@ -61,7 +62,8 @@ test "using stairs unaided is questioned from a walk of 20 metres, and not from 
   case.change_entry(:walking, entry => entry.account = Account { bad_days: 7, bad_day: :c })
   expect all_flags(case).is_empty()
   case.change_entry(:walking, entry => entry.account.bad_day = :d)
-  expect all_flags(case) == [Flag { activity: :walking, contradiction: :unlike(:stairs, :d) }]
+  expect all_flags(case)
+    == [Flag { activity: :walking, contradiction: :unlike(:stairs, :d, :most_days) }]
 }
 
 test "a statement about bad days is compared with the good days, if there are no bad ones" {
@@ -103,6 +105,28 @@ test "two activities are compared by what most of the week is like" {
   }
 
   expect all_flags(case).size == if dressing == 4 and washing == 3 { 1 } else { 0 }
+}
+
+test "on risky bad days, a pair clashes from (d), if the other is (a) on all 7 days" {
+  (hard, easy) =
+    each((Activity.eating, Activity.cooking), (:dressing, :washing), (:walking, :stairs))
+  (bad_days, bad_day, is_risky) = (each(1, 2, 3), each(Level.c, Level.d), each(true, false))
+  (other_week, is_always_easy) = each(
+    (Account { bad_days: 0, good_day: :a, bad_day: :d }, true),
+    (Account { bad_days: 3, good_day: :a, bad_day: :a }, true),
+    (Account { bad_days: 7, bad_day: :a }, true),
+    (Account { bad_days: 1, good_day: :a, bad_day: :b }, false),
+    (Account { bad_days: 1, good_day: :a }, false),
+    (Account { good_day: :a, bad_day: :a }, false),
+  )
+  var case = Case {}
+  case.entries[hard] = Entry { account: Account { bad_days, good_day: :b, bad_day, is_risky } }
+  case.entries[easy] = Entry { account: other_week }
+  if bad_days > 1 and bad_day == :d and is_risky and is_always_easy {
+    expect all_flags(case) == [Flag { activity: hard, contradiction: :unlike(easy, :d, :bad_days) }]
+  } else {
+    expect all_flags(case) == []
+  }
 }
 
 // The numbers of bad days at which the assessor's (d) on bad days contradicts a decision of (b).
