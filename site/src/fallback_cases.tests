@@ -474,3 +474,47 @@ test "in the example, only the paragraph on Getting around gains an alternative"
     == [before[0], "{before[1]} {alternative} 8 points, which means the lower rate."]
   expect tab.has_text(css(".letter"), "3 August 2026. Cited in grounds 3 and 7.")
 }
+
+// The decision gives 6 points. Cooking would make 12, or 9 on its fallback, and medicines 1 more.
+fn one_point_short(fits: Level = :d, talking: Level = :a) -> Case {
+  with_diary(
+    case_with([
+      (:cooking, :b, :e),
+      (:washing, :d, :d),
+      (:medicines, :a, :b),
+      (:talking, talking, :a),
+    ]),
+    [said(:cooking, fits, helped), said(:medicines, :b, "She needs her alarm.")],
+  )
+}
+
+// What Findings says of Cooking and of Taking medicines.
+fn effects(tab: BrowserTab) -> List<Text> {
+  all = read(tab, "Findings", ".effect")
+  [all[0], all[4]]
+}
+
+const needs_a_fallback: List<Text> = ["Could raise the award", "Could matter with a fallback"]
+
+test "a dispute that a fallback needs isn't ruled out, whatever is ticked" {
+  tab = case_at("Findings", one_point_short())
+  expect effects(tab) == needs_a_fallback
+  for box in [cooking_box, "Dispute Cooking", "Dispute Taking medicines"] {
+    go(tab, "Routes")
+    tab.click(box)
+    expect effects(tab) == needs_a_fallback
+  }
+
+  expect read(tab, "Routes", ".routes small") == ["12 points · 1 without evidence"]
+}
+
+test "it's still ruled out if the fallback is too small, or its document is kept back" {
+  var kept_back = one_point_short()
+  kept_back.evidence.put_document(Document { id: diary, title: "Diary", is_kept_back: true })
+  tab = case_at("Findings", each(one_point_short(fits: :c), kept_back))
+  expect effects(tab) == ["Could raise the award", "Can’t raise the award"]
+}
+
+test "nor is a dispute ruled out that a fallback needs once the points at risk are lost" {
+  expect effects(case_at("Findings", one_point_short(talking: :c))) == needs_a_fallback
+}
