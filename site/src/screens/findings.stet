@@ -6,8 +6,8 @@ import ../parts/flags { Flags }
 import ../rules/case { Case }
 import ../rules/contradictions
 import ../rules/descriptions { describe }
+import ../rules/effects { effect }
 import ../rules/fallbacks
-import ../rules/routes
 import ../rules/scheme { Activity, Level }
 import ../rules/scoring
 import ../rules/support
@@ -30,20 +30,8 @@ fn row_for(case: Case, activity: Activity) -> Row {
     } else {
       "No evidence"
     },
-    effect: effect(case, activity),
+    effect: effect(case, activity).label,
   }
-}
-
-fn effect(case: Case, activity: Activity) -> Str {
-  entry = case.entry(activity)
-  if entry.awarded is none or entry.account.counted() is none { return "Unfinished" }
-  if scoring.at_risk(case, activity) > 0 { return "At risk" }
-  if scoring.gain(case, activity) == 0 { return "Agreed" }
-  if not scoring.is_scored(case, activity.part) { return "Disputed" }
-  if routes.could_raise_award(case, activity) { return "Could raise the award" }
-  if not scoring.unsettled(case, activity.part).is_empty() { return "Disputed" }
-  if routes.could_protect_award(case, activity) { return "Could protect the award" }
-  "Can’t raise the award"
 }
 
 pub view FindingsScreen() {
