@@ -149,7 +149,7 @@ pub spec fn rescored(case: Case, part: Part, won: ActivitySet) -> Int {
   })
 }
 
-spec fn level_after(case: Case, activity: Activity, won: ActivitySet) -> Level {
+pub spec fn level_after(case: Case, activity: Activity, won: ActivitySet) -> Level {
   awarded = case.entry(activity).awarded else return :a
   counted = case.entry(activity).account.counted() else return awarded
   if won.has(activity) and Int(counted) > Int(awarded) { counted } else { awarded }
@@ -164,7 +164,7 @@ pub spec fn rescored_at_worst(case: Case, part: Part, won: ActivitySet) -> Int {
   })
 }
 
-spec fn level_at_worst(case: Case, activity: Activity, won: ActivitySet) -> Level {
+pub spec fn level_at_worst(case: Case, activity: Activity, won: ActivitySet) -> Level {
   awarded = case.entry(activity).awarded else return :a
   counted = case.entry(activity).account.counted() else return awarded
   if won.has(activity) or Int(counted) < Int(awarded) { counted } else { awarded }
