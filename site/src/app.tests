@@ -121,8 +121,9 @@ test "the buttons that clear without asking leave the rest of the case alone" {
   expect tab.texts(css("blockquote")) == statements
 }
 
-test "random use breaks nothing" {
+test "random use breaks nothing, and saves nothing where a crash could undo it" {
   set_time_limit(120s)
   tab = example_at(each(Step.all).label)
   tab.run_random_steps(60)
+  expect tab.stored_keys(:local) + tab.stored_keys(:session) == []
 }
