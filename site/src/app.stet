@@ -20,8 +20,9 @@ import ./steps { NextStep, Step, StepLinks }
 
 const config = site.Config { base: "./" }
 
-// A case, a document or a statement is never lost without a yes. desk.save is proved to lose none.
-claim never uses Storage.set except [desk.save, desk.remove, desk.erase]
+// A case, a document or a statement is never lost without a yes. desk.save is proved to lose none,
+// and desk.bring_forward to remove only what it has stored again.
+claim never uses Storage.set except [desk.save, desk.remove, desk.erase, desk.bring_forward]
 claim before desk.remove(_, _) { dialog.confirm returned true }
 claim before desk.erase(_) { dialog.confirm returned true }
 claim before evidence_rules.Evidence.remove_statement(_, _) { dialog.confirm returned true }

@@ -47,11 +47,12 @@ test "closing a case asks first, and leaves nothing of it in the browser" {
   tab = example_at("Decision")
   tab.click("Close the example")
   tab.click("Cancel")
-  expect (tab.stored(:local, "appeal") else "").contains("Rosa")
-  tab.store(:local, "appeal.unread", "Rosa's older case")
+  expect (tab.stored(:unsent, "appeal") else "").contains("Rosa")
+  tab.store(:unsent, "appeal.unread", "Rosa's older case")
 
   close_case(tab)
-  expect tab.stored_keys(:local).all(key => not (tab.stored(:local, key) else "").contains("Rosa"))
+  expect tab.stored_keys(:unsent)
+    .all(key => not (tab.stored(:unsent, key) else "").contains("Rosa"))
   tab.click("Start a case")
   expect tab.value("Claimant’s name") == "" and not tab.is_visible("Close the example")
 }
@@ -117,7 +118,7 @@ test "two tabs can work on the same case" {
 
 test "a saved case that can't be read is reported" {
   tab = open_tab("/")
-  tab.store(:local, "appeal", "damaged")
+  tab.store(:unsent, "appeal", "damaged")
   tab.reload()
   expect tab.is_visible(
     "The case that was saved in this browser couldn’t be read. Open a copy if you have one."
@@ -177,7 +178,7 @@ test "a file with a blank title or blank words is refused" {
 test "a blank that's already in the browser isn't quoted, and its ground is marked" {
   (title, words) = each(blanks)
   tab = open_tab("/?step=appeal")
-  tab.store(:local, "appeal", "\{\"case\":{saved_case(title, words)}}")
+  tab.store(:unsent, "appeal", "\{\"case\":{saved_case(title, words)}}")
   expect tab.texts(css(".letter :is(blockquote > *, .marked)"))
     == ["No supporting evidence. This ground rests on my own account alone."]
   expect tab.is_visible("No documents are cited.")
@@ -185,7 +186,7 @@ test "a blank that's already in the browser isn't quoted, and its ground is mark
 
 test "no copy is saved that wouldn't open again" {
   tab = open_tab("/?step=evidence")
-  tab.store(:local, "appeal", "\{\"case\":{saved_case("Note", "")}}")
+  tab.store(:unsent, "appeal", "\{\"case\":{saved_case("Note", "")}}")
   tab.click("Case")
   tab.click("Save a copy")
   expect tab.downloads().is_empty()

@@ -1,5 +1,6 @@
 // The case that's open, which is saved in this browser. Only the functions here change it.
 import json { Json }
+import page { StorageArea }
 import storage
 import ./rules/account { Account }
 import ./rules/activity_set { ActivitySet }
@@ -12,7 +13,10 @@ import ./rules/scoring
 data Saved { case: Case? = none, opening: Int = 0 }
 Saved is Json
 
-live store = storage.slot("appeal", Saved {})
+const case_key = "appeal"
+
+var area = bring_forward()
+live store = storage.slot(case_key, Saved {}, area: @area)
 
 pub live has_case = @store.value.case is not none
 pub live case = @store.value.case else Case {}
@@ -20,6 +24,36 @@ pub live opening = @store.value.opening
 pub live is_unreadable = @store.is_unreadable
 
 pub fn new_id() -> Int { Random.below(1 << 50) }
+
+// Only :unsent outlasts a crash, and earlier releases used :local. This moves what they left there,
+// unless a case is already open, and gives the area that has the case. If a crash undoes the move,
+// it's made again, and the newer text that :unsent then puts back replaces it.
+fn bring_forward() -> StorageArea {
+  // The old text goes only once it's been stored again, so a full storage loses nothing.
+  claim before Storage.set(from, key, value) {
+    if from == :local or value is none { Storage.set(:unsent, key, _) returned true }
+  }
+
+  is_vacant = saved_in(:unsent) is some(saved) and saved.case is none
+  if not is_vacant { return :unsent }
+
+  for key in [case_key] + spare_keys(:local) {
+    text = Storage.get(:local, key) else continue
+    if Storage.set(:unsent, key, text) { _ = Storage.set(:local, key, none) }
+  }
+
+  if Storage.get(:local, case_key) is none { :unsent } else { :local }
+}
+
+// It's none if the text can't be read.
+fn saved_in(area: StorageArea) -> Saved? {
+  json.try_decode<Saved>(Storage.get(area, case_key) else return Saved {})
+}
+
+// The slot keeps spare copies of text that it couldn't read, and those are just as private.
+fn spare_keys(area: StorageArea) -> List<Text> {
+  Storage.keys(area).filter(key => key.starts_with("{case_key}."))
+}
 
 // Every change but a removal is saved here, and app.stet claims that there's no other way.
 fn save<E>(make_change: pure fn(edit Saved) fails E) fails E {
@@ -62,11 +96,15 @@ fn Saved.remove(edit self, opening: Int, removal: Removal) {
   }
 }
 
-// The slot keeps spare copies of text that it couldn't read, and those are just as private.
 pub fn erase(erased_opening: Int) {
   remove(erased_opening, :whole_case)
-  _ = Storage.set(:local, "appeal.unread", none)
-  _ = Storage.set(:local, "appeal.replaced", none)
+  for place in [StorageArea.unsent, :local] {
+    for key in spare_keys(place) { _ = Storage.set(place, key, none) }
+  }
+
+  // An earlier release may have saved since. A copy of this case goes, and any other case opens.
+  if saved_in(:local)?.opening == erased_opening { _ = Storage.set(:local, case_key, none) }
+  _ = bring_forward()
 }
 
 // The change is dropped if another tab has just put a different case in this one's place.

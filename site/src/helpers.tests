@@ -21,7 +21,7 @@ pub fn example_at(step: Str) -> BrowserTab {
 
 pub fn case_at(step: Str, case: Case) -> BrowserTab {
   tab = open_tab("/")
-  tab.store(:local, "appeal", "\{\"case\":{json.encode(case)}}")
+  tab.store(:unsent, "appeal", "\{\"case\":{json.encode(case)}}")
   tab.click(step)
   tab
 }

@@ -108,7 +108,7 @@ fn longest_appeal() -> (BrowserTab, Case) {
   }
 
   tab = open_tab("/?step=appeal")
-  tab.store(:local, "appeal", "\{\"case\":{json.encode(case)}}")
+  tab.store(:unsent, "appeal", "\{\"case\":{json.encode(case)}}")
   (tab, case)
 }
 
@@ -163,7 +163,7 @@ fn shown(block: Block) -> List<Text> {
 test "a quote that can't be seen doesn't take a ground's mark away" {
   (tab, case) = longest_appeal()
   saved = json.encode(case).replace("Entry 0", "\u{ad}")
-  tab.store(:local, "appeal", "\{\"case\":{saved}}")
+  tab.store(:unsent, "appeal", "\{\"case\":{saved}}")
   expect tab.texts(css(".letter :is(h3, blockquote > *, .marked)"))[1..3]
     == ["Ground 1: Cooking", mark]
 }
@@ -349,7 +349,7 @@ test "an open page gives the all-clear just from the day of the decision to the 
   tab = open_blank_tab()
   tab.set_time_zone(name)
   tab.visit("/?step=appeal")
-  tab.store(:local, "appeal", "\{\"case\":{json.encode(Case { ..case_with([]), decided_on })}}")
+  tab.store(:unsent, "appeal", "\{\"case\":{json.encode(Case { ..case_with([]), decided_on })}}")
   for _ in 0..42 {
     age = time.days_between(decided_on, time.date(Clock.now() + 1m * minutes_ahead))
     expect checks(tab) == [

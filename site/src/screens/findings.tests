@@ -140,11 +140,11 @@ test "whatever the page rules out stays ruled out once the account is finished" 
   }
 
   tab = open_tab("/")
-  tab.store(:local, "appeal", "\{\"case\":{json.encode(so_far)}}")
+  tab.store(:unsent, "appeal", "\{\"case\":{json.encode(so_far)}}")
   early = ruled_out(tab)
   said_to_agree = tab.is_visible("Nothing that’s been entered so far conflicts with anything else.")
 
-  tab.store(:local, "appeal", "\{\"case\":{json.encode(finished)}}")
+  tab.store(:unsent, "appeal", "\{\"case\":{json.encode(finished)}}")
   in_the_end = ruled_out(tab)
   expect early.filter(verdict => not in_the_end.has(verdict)) == []
   if said_to_agree {
