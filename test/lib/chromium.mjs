@@ -146,6 +146,29 @@ class Browser {
     return this.run((selector) => [...document.querySelectorAll(selector)].map((it) => it.textContent), selector);
   }
 
+  // Sorts some phrases by where they're drawn, from left to right, in the first match that has them
+  // all. They have to be on one line.
+  leftToRight(selector, phrases) {
+    return this.run((selector, phrases) => {
+      const element = [...document.querySelectorAll(selector)]
+        .find((it) => phrases.every((phrase) => it.textContent.includes(phrase)));
+      const place = (offset) => {
+        const nodes = document.createTreeWalker(element, NodeFilter.SHOW_TEXT);
+        while (offset >= nodes.nextNode().length) offset -= nodes.currentNode.length;
+        const letter = new Range();
+        letter.setStart(nodes.currentNode, offset);
+        letter.setEnd(nodes.currentNode, offset + 1);
+        return letter.getBoundingClientRect();
+      };
+      const places = new Map(phrases.map((it) => [it, place(element.textContent.indexOf(it))]));
+      const boxes = [...places.values()];
+      if (boxes.some((box) => Math.abs(box.bottom - boxes[0].bottom) > box.height / 2)) {
+        throw new Error(`${phrases} aren't on one line`);
+      }
+      return phrases.toSorted((a, b) => places.get(a).x - places.get(b).x);
+    }, selector, phrases);
+  }
+
   // All the text that a page of the site could read from the browser's storage.
   stored() {
     return this.run(async () => {
