@@ -96,6 +96,8 @@ main > .alert { margin-bottom: 1.5rem }
 .field-pair { display: flex; flex-wrap: wrap; gap: 1rem }
 .field-pair > * { flex: 1 1 10rem; min-width: 0 }
 dialog.entry { width: 36rem; max-width: calc(100% - 2rem) }
+/* The question before a statement is removed quotes it, and takes only plain text. */
+dialog.confirm > p { unicode-bidi: plaintext }
 dialog select { width: 100%; min-width: 0 }
 
 @page { margin: 2cm }

@@ -113,7 +113,7 @@ class Browser {
   async click(label) {
     await sleep(400);
     const point = await this.until((label) => {
-      const control = [...document.querySelectorAll("button, a > span, label, [role=menuitem]")]
+      const control = [...document.querySelectorAll("button, input, a > span, label, [role=menuitem]")]
         .find((it) => it.checkVisibility() && (it.ariaLabel ?? it.textContent.trim()) === label);
       if (!control) return null;
       control.scrollIntoView({ block: "center", behavior: "instant" });

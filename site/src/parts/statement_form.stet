@@ -43,14 +43,15 @@ fn Draft.finish(self) -> Statement {
   }
 }
 
-pub fn source_name(evidence: Evidence, source: Source) -> Text {
+// It's in pieces, so that a title can be drawn in its own direction.
+pub fn source_name(evidence: Evidence, source: Source) -> List<Text> {
   match source {
-    :claimant => "The claimant"
-    :assessor => "The assessor"
-    :adviser => "Adviser’s note"
+    :claimant => ["The claimant"]
+    :assessor => ["The assessor"]
+    :adviser => ["Adviser’s note"]
     :document(id) => match evidence.exhibit_for(source) {
-      some(exhibit) => "{exhibit.label()}, {exhibit.document.title}"
-      none => evidence.documents.first_where(it => it.id == id)?.title else "A removed document"
+      some(exhibit) => ["{exhibit.label()}, ", exhibit.document.title]
+      none => [evidence.documents.first_where(it => it.id == id)?.title else "A removed document"]
     }
   }
 }
@@ -97,7 +98,7 @@ pub view StatementForm(start: Draft, on.close) {
     <form on.submit={save()} on.input={@problem = none}>
       <h2>"Statement"</h2>
       <SourceFields draft={edit @draft}/>
-      <label>"Exact words" <textarea rows="3" value={edit @draft.words}></textarea></label>
+      <label>"Exact words" <textarea dir="auto" rows="3" value={edit @draft.words}></textarea></label>
       <MeaningFields draft={edit @draft}/>
       if @problem is some(message) { <p class="alert danger" role="alert">{message}</p> }
       <footer>
@@ -120,12 +121,12 @@ view SourceFields(edit draft: Draft) {
       >
         <option value="">"Choose…"</option>
         for source in @choices key option_value(source) {
-          <option value={option_value(source)}>{source_name(desk.case.evidence, source)}</option>
+          <option value={option_value(source)}>{source_name(desk.case.evidence, source).join("")}</option>
         }
       </select>
     </label>
     if @draft.source is some(:document(_)) {
-      <label>"Page, if known" <input value={edit @draft.page}/></label>
+      <label>"Page, if known" <input dir="auto" value={edit @draft.page}/></label>
     }
   </div>
   if @draft.source is some(source) and not is_from_claimant(source) {

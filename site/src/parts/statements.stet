@@ -9,6 +9,7 @@ import ../rules/evidence { Source, Statement, is_from_claimant }
 import ../rules/fallbacks
 import ../rules/scheme { Activity, Level }
 import ../rules/support
+import ./pieces { Pieces }
 import ./statement_form { Draft, source_name }
 
 // Finding a fallback reads every statement, so it's done once for all the rows.
@@ -46,8 +47,8 @@ pub view Statements(
 ) {
   <div class="statements" tabindex="-1">
     for statement in statements {
-      heading = if activity is none {
-        statement.activity.title
+      heading: List<Text> = if activity is none {
+        [statement.activity.title]
       } else {
         source_name(desk.case.evidence, statement.source)
       }
@@ -67,12 +68,13 @@ pub view Statements(
   </div>
 }
 
-view StatementRow(statement: Statement, heading: Str, on.correct) {
+view StatementRow(statement: Statement, heading: [Text], on.correct) {
   <figure class="statement" class.outside={not is_from_claimant(statement.source)}>
-    <blockquote>"“{statement.words}”"</blockquote>
+    <blockquote>"“" <Pieces pieces={[statement.words]}/> "”"</blockquote>
     <figcaption>
       <strong>
-        {heading} if not shows_nothing(statement.page) { ", page {statement.page}" }
+        <Pieces pieces={heading}/>
+        if not shows_nothing(statement.page) { ", page " <Pieces pieces={[statement.page]}/> }
       </strong>
       <span>"Fits ({statement.level.name}) on {statement.when.phrase}"</span>
       if statement.tells_of_risk { <span>"Says that trying alone would risk harm"</span> }

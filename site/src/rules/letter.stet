@@ -13,12 +13,14 @@ import ./routes
 import ./scheme { Activity, Level, Part, Rate, scheme_name }
 import ./scoring
 
+// A value or a citation is in pieces, so that the page can give each text that was entered its own
+// direction.
 pub type Block =
   | title(Text)
-  | detail(name: Text, value: Text)
+  | detail(name: Text, value: List<Text>)
   | heading(Text)
   | paragraph(Text)
-  | quote(words: Text, citation: Text)
+  | quote(words: Text, citation: List<Text>)
   | warning(Text)
   | signature
 
@@ -62,9 +64,9 @@ fn block_text(block: Block) -> Text {
 
   match block {
     :title(text) | :heading(text) => "{text}\n{"-".repeat(text.char_count())}"
-    :detail(name, value) => "{name}: {value}"
+    :detail(name, value) => "{name}: {value.join("")}"
     :paragraph(text) => text
-    :quote(words, citation) => "    “{words}”\n    ({citation})"
+    :quote(words, citation) => "    “{words}”\n    ({citation.join("")})"
     :warning(text) => "[{text}]"
     :signature => "Signed: ____________________    Date: ____________"
   }
@@ -76,9 +78,9 @@ fn opening(case: Case) -> List<Block> {
 
   var blocks: List<Block> = [
     :title("Grounds of appeal"),
-    :detail("Claimant", or_gap(case.claimant)),
-    :detail("Reference", or_gap(case.reference)),
-    :detail("Date of decision", or_gap(case.decided_on.map(phrases.long_date) else "")),
+    :detail("Claimant", [or_gap(case.claimant)]),
+    :detail("Reference", [or_gap(case.reference)]),
+    :detail("Date of decision", [or_gap(case.decided_on.map(phrases.long_date) else "")]),
     :paragraph("I appeal against the decision on my claim for {scheme_name}."),
     :heading("What I ask for"),
   ]
@@ -242,10 +244,10 @@ fn reason(account: Account) -> Str {
   if account.rests_on_risk() { "of that risk" } else { "it is true on most days" }
 }
 
-fn citation(quote: Quote) -> Text {
-  exhibit = quote.exhibit else return "My own words"
-  (document, page) = ("{exhibit.label()}, {exhibit.document.title}", quote.statement.page)
-  if shows_nothing(page) { document } else { "{document}, page {page}" }
+fn citation(quote: Quote) -> List<Text> {
+  exhibit = quote.exhibit else return ["My own words"]
+  (label, title, page) = ("{exhibit.label()}, ", exhibit.document.title, quote.statement.page)
+  if shows_nothing(page) { [label, title] } else { [label, title, ", page ", page] }
 }
 
 // Only the documents that a ground cites are listed.
@@ -261,19 +263,19 @@ fn enclosures(case: Case, grounds: [Ground]) -> List<Block> {
 
     citing = grounds.filter(ground => ground.cites(exhibit))
     if citing.is_empty() { continue }
-    blocks.push(:detail(exhibit.label(), "{full_title(exhibit)}. Cited in {numbered(citing)}."))
+    blocks.push(:detail(exhibit.label(), full_title(exhibit) + [". Cited in {numbered(citing)}."]))
   }
 
   if blocks.size == 1 { blocks.push(:paragraph("No documents are cited.")) }
   blocks
 }
 
-fn full_title(exhibit: Exhibit) -> Text {
-  claim result == letter_spec.full_title(exhibit)
+fn full_title(exhibit: Exhibit) -> List<Text> {
+  claim result.join("") == letter_spec.full_title(exhibit)
 
   document = exhibit.document
-  pieces = [document.title, document.author, document.date.map(phrases.long_date) else ""]
-  pieces.filter(piece => not shows_nothing(piece)).join(", ")
+  date = document.date.map(phrases.long_date) else ""
+  phrases.separated([document.title, document.author, date], ", ")
 }
 
 // Keeping a document back loses nothing: untick it, and the letter is word for word what it was.

@@ -30,10 +30,10 @@ pub spec fn lines(blocks: [Block]) -> [Line] { blocks.map(line) }
 spec fn line(block: Block) -> Line {
   match block {
     :title(text) => :title(text)
-    :detail(name, value) => :detail(name, value)
+    :detail(name, value) => :detail(name, value.join(""))
     :heading(text) => :heading(text)
     :paragraph(text) => :paragraph(text)
-    :quote(words, citation) => :quote(words, citation)
+    :quote(words, citation) => :quote(words, citation.join(""))
     :warning(text) => :warning(text)
     :signature => :signature
   }
@@ -280,9 +280,9 @@ pub spec fn full_title(exhibit: Exhibit) -> [u8] {
 pub spec fn written(block: Block) -> [u8] {
   match block {
     :title(text) | :heading(text) => text + "\n" + "-".repeat(text.char_count())
-    :detail(name, value) => name + ": " + value
+    :detail(name, value) => name + ": " + value.join("")
     :paragraph(text) => text
-    :quote(words, citation) => "    “" + words + "”\n    (" + citation + ")"
+    :quote(words, citation) => "    “" + words + "”\n    (" + citation.join("") + ")"
     :warning(text) => "[" + text + "]"
     :signature => "Signed: ____________________    Date: ____________"
   }

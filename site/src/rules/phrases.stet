@@ -1,6 +1,7 @@
 // Pieces of English that the letter and the page's screens share.
 import time
 import zone
+import ./blanks { shows_nothing }
 import ./descriptions { describe }
 import ./scheme { Activity, Level, Part, Rate }
 
@@ -20,6 +21,19 @@ pub table the_rate(rate: Rate) -> Str {
 
 pub fn could_lose(part: Part, pounds: Int) -> Text {
   "Appealing could lose £{pounds} a week for {part.title}"
+}
+
+// The texts that aren't blank, with a separator between each and the next.
+pub fn separated(texts: [Text], separator: Str) -> List<Text> {
+  claim result.join("") == texts.filter(text => not shows_nothing(text)).join(separator)
+
+  var pieces = List<Text>()
+  for at, text in texts.filter(text => not shows_nothing(text)) {
+    if at > 0 { pieces.push(separator) }
+    pieces.push(text)
+  }
+
+  pieces
 }
 
 // Gives "1", "1 and 2" or "1, 2 and 3".

@@ -4,6 +4,7 @@ import icons { Icon }
 import widgets/toasts
 import ../calendar { calendar }
 import ../desk
+import ../parts/pieces { Pieces }
 import ../rules/checklist { Reminder }
 import ../rules/letter { Block }
 import ../rules/phrases
@@ -55,9 +56,14 @@ view LetterBlock(block: Block) {
   match block {
     :title(text) => <h2>{text}</h2>
     :heading(text) => <h3>{text}</h3>
-    :detail(name, value) => <p class="detail"><b>{name}</b> <span>{value}</span></p>
+    :detail(name, value) => <p class="detail">
+      <b>{name}</b> <span><Pieces pieces={value}/></span>
+    </p>
     :paragraph(text) => <p>{text}</p>
-    :quote(words, citation) => <blockquote><p>"“{words}”"</p><cite>{citation}</cite></blockquote>
+    :quote(words, citation) => <blockquote>
+      <p>"“" <Pieces pieces={[words]}/> "”"</p>
+      <cite><Pieces pieces={citation}/></cite>
+    </blockquote>
     :warning(text) => <p class="marked">{text}</p>
     :signature => <p class="signature"><span>"Signed"</span><span>"Date"</span></p>
   }

@@ -154,8 +154,8 @@ test "the screen, the copy and the download have all of the letter that's proved
 fn shown(block: Block) -> List<Text> {
   match block {
     :title(text) | :heading(text) | :paragraph(text) | :warning(text) => [text]
-    :detail(name, value) => [name, value]
-    :quote(words, citation) => ["“{words}”", citation]
+    :detail(name, value) => [name, value.join("")]
+    :quote(words, citation) => ["“{words}”", citation.join("")]
     :signature => []
   }
 }

@@ -34,6 +34,7 @@ view Details() {
       "Claimant’s name"
       <input
         autocomplete="off"
+        dir="auto"
         value={desk.case.claimant}
         on.input={desk.change(case => case.claimant = copy value)}
       />
@@ -42,6 +43,7 @@ view Details() {
       "Reference"
       <input
         autocomplete="off"
+        dir="auto"
         value={desk.case.reference}
         on.input={desk.change(case => case.reference = copy value)}
       />

@@ -4,6 +4,7 @@ import router
 import unicode
 import widgets/dialog
 import ../desk
+import ../parts/pieces { Pieces }
 import ../parts/statement_form { Draft, StatementForm }
 import ../parts/statements { Statements }
 import ../rules/blanks { shows_nothing }
@@ -109,6 +110,8 @@ view Gaps() {
 }
 
 view DocumentCard(document: Document, on.correct, on.write: Draft) {
+  date = document.date.map(phrases.long_date) else ""
+
   <article class="card stack" aria-label={document.title}>
     <div class="exhibit">
       match desk.case.evidence.exhibit_for(:document(document.id)) {
@@ -116,14 +119,8 @@ view DocumentCard(document: Document, on.correct, on.write: Draft) {
         none => <span class="stamp kept-back">"Kept back"</span>
       }
       <hgroup>
-        <h3>{document.title}</h3>
-        <p>
-          {
-            [document.author, document.date.map(phrases.long_date) else ""]
-              .filter(it => not shows_nothing(it))
-              .join(" · ")
-          }
-        </p>
+        <h3><Pieces pieces={[document.title]}/></h3>
+        <p><Pieces pieces={phrases.separated([document.author, date], " · ")}/></p>
       </hgroup>
       <button
         class="icon ghost small"
@@ -195,9 +192,9 @@ view DocumentForm(start: Document, on.close) {
     <form on.submit={save()} on.input={@is_untitled = false}>
       <h2>"Document"</h2>
       <p class="muted">"Add only what the claimant supplied, since the appeal may quote it."</p>
-      <label>"Title" <input value={edit @draft.title}/></label>
+      <label>"Title" <input dir="auto" value={edit @draft.title}/></label>
       <div class="field-pair">
-        <label>"Author, if known" <input value={edit @draft.author}/></label>
+        <label>"Author, if known" <input dir="auto" value={edit @draft.author}/></label>
         <label>"Date, if known" <input type="date" value={edit @draft.date}/></label>
       </div>
       <label>
