@@ -1,4 +1,4 @@
-// Checks that whatever an adviser enters is set apart wherever it's drawn, so that it has its own
+// Checks that right-to-left text is set apart wherever it's drawn, so that it has its own
 // direction. test/direction.mjs measures the result.
 import test_tabs { css }
 import ./helpers { case_at }
@@ -34,7 +34,7 @@ fn right_to_left_case() -> Case {
   case
 }
 
-test "on every screen, each text that was entered is alone in its own <bdi>" {
+test "on every screen, each right-to-left text is alone in its own <bdi>" {
   tab = case_at("Decision", right_to_left_case())
   addresses = Step.all.map(step => "/?step={step.name}")
     + Activity.all.map(activity => "/?step=account&activity={activity.name}")

@@ -36,17 +36,22 @@ fn explain(case: Case, flag: Flag) -> Explanation {
     }
     :assessor_saw_more(statement, awarded) => Explanation {
       title: "The assessor recorded more than the decision gave",
-      detail: reading(case, statement) + [", but the decision found {description(activity, awarded)}."],
+      detail: reading(case, statement)
+        + [", but the decision found {description(activity, awarded)}."],
       advice: "Raise it at the hearing. The claimant didn’t supply it, so it isn’t in the letter.",
     }
     :untold_risk(statement) => Explanation {
       title: "A statement tells of a risk that the account doesn’t",
-      detail: quoted(case, statement) + [" That says that trying alone would risk harm, but the account’s box for that is unticked."],
+      detail: quoted(case, statement) + [
+        " That says that trying alone would risk harm, but the account’s box for that is unticked.",
+      ],
       advice: "Ask the claimant whether trying this alone on a bad day would risk harm.",
     }
     :unlike(other, told, when) => Explanation {
       title: "Two answers are hard to square",
-      detail: ["On {when.phrase} the account has {description(activity, told)}, and yet {description(other, :a)}."],
+      detail: [
+        "On {when.phrase} the account has {description(activity, told)}, and yet {description(other, :a)}.",
+      ],
       advice: "Ask how the claimant manages “{other.title}”.",
     }
   }

@@ -98,7 +98,9 @@ pub view StatementForm(start: Draft, on.close) {
     <form on.submit={save()} on.input={@problem = none}>
       <h2>"Statement"</h2>
       <SourceFields draft={edit @draft}/>
-      <label>"Exact words" <textarea dir="auto" rows="3" value={edit @draft.words}></textarea></label>
+      <label>
+        "Exact words" <textarea dir="auto" rows="3" value={edit @draft.words}></textarea>
+      </label>
       <MeaningFields draft={edit @draft}/>
       if @problem is some(message) { <p class="alert danger" role="alert">{message}</p> }
       <footer>
@@ -121,7 +123,9 @@ view SourceFields(edit draft: Draft) {
       >
         <option value="">"Choose…"</option>
         for source in @choices key option_value(source) {
-          <option value={option_value(source)}>{source_name(desk.case.evidence, source).join("")}</option>
+          <option value={option_value(source)}>
+            {source_name(desk.case.evidence, source).join("")}
+          </option>
         }
       </select>
     </label>
