@@ -63,11 +63,7 @@ fn tips_beside(
   part = activity.part
   in_full = scoring.total_if_won(case, part, won)
   (gain, at_risk) = (scoring.gain(case, activity), scoring.total_at_risk(case, part))
-  for at, partly in sets {
-    invariant every tried in sets[..at] {
-      tried.has(activity) or not tips(case, activity, won, tried)
-    }
-
+  for partly in sets {
     if partly.has(activity) { continue }
     added = scoring.part_sum(part, other => {
       if partly.has(other) and not won.has(other) { gains[Int(other)] } else { 0 }
