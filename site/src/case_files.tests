@@ -1,43 +1,23 @@
 import json
-import test_tabs { BrowserTab, css, open_tab, wait }
-import ./helpers { blank_case, example_at }
+import test_tabs { css, open_tab, wait }
+import ./helpers { blank_case, close_case, example_at, open_file, saved_copy, store_json }
 
 with test_tabs
-
-fn close_case(tab: BrowserTab) {
-  tab.click("Case")
-  tab.click("Close this case…")
-  tab.click("Close and erase")
-}
-
-fn choose_file(tab: BrowserTab, contents: [u8]) {
-  tab.add_file("case.json", "application/json", contents)
-  tab.type(css("input[type=file]"), "case.json")
-}
 
 test "a saved copy opens as the same appeal, in another browser" {
   tab = example_at("Routes")
   tab.click("Dispute Cooking")
   tab.click("Appeal")
-  tab.click("Case")
-  tab.click("Save a copy")
 
-  other = open_tab("/", browser: "colleague")
-  choose_file(other, tab.downloads()[0].body)
+  other = open_file(saved_copy(tab))
   other.click("Appeal")
   expect other.texts(css(".letter h3"))[1] == "Ground 1: Eating and drinking"
   expect other.texts(css(".letter")) == tab.texts(css(".letter"))
 }
 
 test "a file that isn't a sound case is refused" {
-  tab = open_tab("/")
-  choose_file(
-    tab,
-    each(
-      `{}`,
-      `not JSON`,
-      `{"appeal_case":{"entries":[["cooking",{"account":{"bad_days":8}}]]}}`,
-    ).bytes,
+  tab = open_file(
+    each(`{}`, `not JSON`, `{"appeal_case":{"entries":[["cooking",{"account":{"bad_days":8}}]]}}`)
   )
   expect tab.is_visible("That file isn’t a case saved from this form, or it’s damaged.")
   expect tab.is_visible("Start a case")
@@ -126,13 +106,15 @@ test "a saved case that can't be read is reported" {
 }
 
 // A case with one ground, which cites one document.
-fn saved_case(title: Str, words: Str) -> Text {
+fn case_json(title: Str, words: Str) -> Text {
   json.fill(
     `{"entries":[["walking",{"awarded":"a","account":{"bad_days":7,"bad_day":"d"}}],["stairs",{"awarded":"a"}],["journeys",{"awarded":"a"}]],"evidence":{"documents":[{"id":1,"title":?}],"statements":[{"id":1,"activity":"walking","source":{"document":1},"words":?,"level":"d","when":"most_days"}]}}`,
     title,
     words,
   )
 }
+
+fn as_file(case: Str) -> Text { "\{\"appeal_case\":{case}}" }
 
 const blanks: List<(Text, Text)> = [
   ("", ""),
@@ -145,32 +127,27 @@ const blanks: List<(Text, Text)> = [
 ]
 
 test "a file opens if its document has a title and its statement has words" {
-  tab = open_tab("/")
-  choose_file(tab, "\{\"appeal_case\":{saved_case("Note", "Stops.")}}".bytes)
+  tab = open_file(as_file(case_json("Note", "Stops.")))
   tab.click("Appeal")
   expect tab.texts(css(".letter :is(blockquote > *, .marked)")) == ["“Stops.”", "E1, Note"]
 }
 
 test "a file from before the tick box opens, with no statement ticked" {
-  tab = open_tab("/")
-  choose_file(tab, "\{\"appeal_case\":{saved_case("Note", "Stops.")}}".bytes)
+  tab = open_file(as_file(case_json("Note", "Stops.")))
   tab.click("Evidence")
   tab.click("Correct “Stops.”")
   expect not tab.is_checked("Says that trying alone would risk harm")
 }
 
 test "a file from before fallbacks opens, with none ticked" {
-  tab = open_tab("/")
-  case = saved_case("Note", "Stops.").replace(`"level":"d"`, `"level":"c"`)
-  choose_file(tab, "\{\"appeal_case\":{case}}".bytes)
+  tab = open_file(as_file(case_json("Note", "Stops.").replace(`"level":"d"`, `"level":"c"`)))
   tab.click("Routes")
   expect not tab.is_checked("Also argue Walking (c), +6")
 }
 
 test "a file with a blank title or blank words is refused" {
   (title, words) = each(blanks)
-  tab = open_tab("/")
-  choose_file(tab, "\{\"appeal_case\":{saved_case(title, words)}}".bytes)
+  tab = open_file(as_file(case_json(title, words)))
   expect tab.is_visible("That file isn’t a case saved from this form, or it’s damaged.")
   expect tab.is_visible("Start a case")
 }
@@ -178,7 +155,7 @@ test "a file with a blank title or blank words is refused" {
 test "a blank that's already in the browser isn't quoted, and its ground is marked" {
   (title, words) = each(blanks)
   tab = open_tab("/?step=appeal")
-  tab.store(:unsent, "appeal", "\{\"case\":{saved_case(title, words)}}")
+  store_json(tab, case_json(title, words))
   expect tab.texts(css(".letter :is(blockquote > *, .marked)"))
     == ["No supporting evidence. This ground rests on my own account alone."]
   expect tab.is_visible("No documents are cited.")
@@ -186,7 +163,7 @@ test "a blank that's already in the browser isn't quoted, and its ground is mark
 
 test "no copy is saved that wouldn't open again" {
   tab = open_tab("/?step=evidence")
-  tab.store(:unsent, "appeal", "\{\"case\":{saved_case("Note", "")}}")
+  store_json(tab, case_json("Note", ""))
   tab.click("Case")
   tab.click("Save a copy")
   expect tab.downloads().is_empty()

@@ -1,7 +1,7 @@
 // Follows a case that an earlier release left in the browser. test/crash.mjs adds crashes.
 import json
 import test_tabs { BrowserTab, TabStorageArea, css, open_blank_tab, open_tab }
-import ./helpers { case_at, read }
+import ./helpers { case_at, close_case, read, stored_text }
 import ./rules/case { Case }
 import ./rules/evidence { Document }
 import ./rules/example { example_case }
@@ -16,7 +16,7 @@ fn rosa() -> Case {
 }
 
 fn as_saved(case: Case, opening: Int = 7) -> Text {
-  "\{\"case\":{json.encode(case)},\"opening\":{opening}}"
+  stored_text(json.encode(case), opening: opening)
 }
 
 fn open_after_earlier_release(text: Str, is_full: Bool = false) -> BrowserTab {
@@ -27,10 +27,6 @@ fn open_after_earlier_release(text: Str, is_full: Bool = false) -> BrowserTab {
   tab.set_storage_full(is_full)
   tab.visit("/")
   tab
-}
-
-fn close_case(tab: BrowserTab) {
-  for label in ["Case", "Close this case…", "Close and erase"] { tab.click(label) }
 }
 
 fn stores_rosa(tab: BrowserTab) -> Bool {

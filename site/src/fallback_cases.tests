@@ -1,6 +1,9 @@
 // Follows a fallback through every screen that it touches.
 import test_tabs { BrowserTab, css, open_tab }
-import ./helpers { case_at, case_with, example_at, go, read }
+import ./helpers {
+  backing, case_at, case_with, downloaded_letter, example_at, go, labels, open_file, read,
+  reminders, saved_copy,
+}
 import ./rules/account { Account }
 import ./rules/case { Case }
 import ./rules/evidence { Document, Evidence, Statement, When }
@@ -42,13 +45,9 @@ fn risky_washing() -> Case {
   ])
 }
 
-fn findings(tab: BrowserTab) -> List<Text> { read(tab, "Findings", "td .badge") }
-
-fn labels(tab: BrowserTab) -> List<Text> { read(tab, "Evidence", ".statement .badge") }
-
 test "a milder document backs a fallback, and its dispute is still unsupported" {
   tab = case_at("Findings", cannot_cook())
-  expect findings(tab) == ["Backs only (d)"] and tab.count(css("td .badge.warning")) == 1
+  expect backing(tab) == ["Backs only (d)"] and tab.count(css("td .badge.warning")) == 1
   expect labels(tab) == ["Backs a fallback", "Contradiction"]
   expect tab.texts(css(".gaps")) == ["No document yet backs the account of “Cooking”."]
   expect read(tab, "Routes", "[data-rate=lower] small") == ["14 points · 1 without evidence"]
@@ -68,18 +67,18 @@ test "there's no fallback at the decision's description, or without a document" 
       )
     ),
   )
-  expect findings(tab) == ["No evidence"]
+  expect backing(tab) == ["No evidence"]
   expect not read(tab, "Account", ".statement .badge").has("Backs a fallback")
 }
 
 test "only the evidence that fits the fallback is labelled as backing it" {
   tab = case_at("Findings", risky_washing())
-  expect findings(tab) == ["Backs only (b)"]
+  expect backing(tab) == ["Backs only (b)"]
   expect labels(tab) == ["Doesn’t mention the risk", "Contradiction", "Backs a fallback"]
   tick_risk(tab, "I helped her in.")
   expect labels(tab) == ["Doesn’t mention the risk", "Backs a fallback", "Contradiction"]
   expect tab.count(css(".statement:nth-child(2) .badge")) == 2
-  expect findings(tab) == ["Backs only (d)"]
+  expect backing(tab) == ["Backs only (d)"]
 }
 
 fn tick_risk(tab: BrowserTab, words: Str) {
@@ -116,7 +115,7 @@ test "a fallback counts on the documents alone once it's ticked, and changes no 
   tab.click(cooking_box)
   expect on_documents(tab) == ["On the documents alone: 11 points, the lower rate.", cooking_box]
   expect read(tab, "Routes", "dd, .bar, h3, li strong") == others
-  expect findings(tab) == ["Backs only (d)"]
+  expect backing(tab) == ["Backs only (d)"]
 
   argue(tab, "Cooking (d), +3")
   expect on_documents(tab) == ["On the documents alone: 8 points, no award.", cooking_box]
@@ -246,8 +245,6 @@ test "a route's fallbacks are counted with its own disputes, whichever are ticke
   expect route_notes(tab) == notes
 }
 
-fn reminders(tab: BrowserTab) -> List<Text> { read(tab, "Appeal", ".reminders li") }
-
 const could_secure = "Fallbacks could secure the lower rate for Daily living"
 
 test "a reminder leads to the fallbacks that could secure a rate, until they're ticked" {
@@ -356,7 +353,7 @@ test "a ticked fallback follows the evidence as it changes, goes and comes back"
     == [mark_for_e, at_least_d, "“Weak grip.”", clinic, "“Drops pans.”", clinic, "E2", clinic_cited]
 
   correct(tab, "Drops pans.", "(e) Cannot cook at all")
-  expect findings(tab) == ["Backed"] and on_documents(tab) == []
+  expect backing(tab) == ["Backed"] and on_documents(tab) == []
   expect argued(tab) == ["“Drops pans.”", clinic, "E2", clinic_cited]
 
   go(tab, "Evidence")
@@ -380,7 +377,7 @@ test "a ground that lacks evidence of a risk keeps its quote and its mark before
 
   tab.visit("/?step=account&activity=washing")
   tab.click("4 bad days")
-  expect findings(tab) == ["Backed"] and on_documents(tab) == []
+  expect backing(tab) == ["Backed"] and on_documents(tab) == []
   expect argued(tab) == ["“I washed her.”", "E1, Diary", "E1", diary_cited]
 }
 
@@ -409,8 +406,7 @@ fn expect_fallback_in_letter(tab: BrowserTab) {
   expect argued(tab) == [mark_for_e, at_least_d, "“{helped}”", "E1, Diary", "E1", diary_cited]
 
   tab.click("Copy")
-  tab.click("Download")
-  text = (tab.downloads().last() else panic("nothing was downloaded")).text()
+  text = downloaded_letter(tab)
   expect tab.copied() == text
   expect text.lines().filter(line => not line.is_empty() and not line.starts_with("--"))[6..15] == [
     request,
@@ -432,13 +428,7 @@ test "the letter argues a fallback wherever it's read, after a reload and from a
   expect_fallback_in_letter(tab)
   tab.reload()
   expect_fallback_in_letter(tab)
-
-  tab.click("Case")
-  tab.click("Save a copy")
-  other = open_tab("/", browser: "colleague")
-  other.add_file("case.json", "application/json", tab.downloads()[2].body)
-  other.type(css("input[type=file]"), "case.json")
-  expect_fallback_in_letter(other)
+  expect_fallback_in_letter(open_file(saved_copy(tab)))
 }
 
 test "a printout has the fallback too" {

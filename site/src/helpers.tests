@@ -1,4 +1,4 @@
-// Steps that many of the page's tests begin with.
+// The cases, steps and words that the page's tests share.
 import json
 import test_tabs { BrowserTab, css, open_tab }
 import time
@@ -21,9 +21,49 @@ pub fn example_at(step: Str) -> BrowserTab {
 
 pub fn case_at(step: Str, case: Case) -> BrowserTab {
   tab = open_tab("/")
-  tab.store(:unsent, "appeal", "\{\"case\":{json.encode(case)}}")
+  store_case(tab, case)
   tab.click(step)
   tab
+}
+
+// Puts a case in the browser, as another tab would.
+pub fn store_case(tab: BrowserTab, case: Case) { store_json(tab, json.encode(case)) }
+
+pub fn store_json(tab: BrowserTab, case_json: Str) {
+  tab.store(:unsent, "appeal", stored_text(case_json))
+}
+
+pub fn stored_text(case_json: Str, opening: Int? = none) -> Text {
+  rest = if opening is some(id) { ",\"opening\":{id}" } else { "" }
+  "\{\"case\":{case_json}{rest}}"
+}
+
+// Opens a file in a browser that has no case.
+pub fn open_file(contents: Str) -> BrowserTab {
+  tab = open_tab("/", browser: "colleague")
+  tab.add_file("case.json", "application/json", contents.bytes)
+  tab.type(css("input[type=file]"), "case.json")
+  tab
+}
+
+pub fn saved_copy(tab: BrowserTab) -> Text {
+  tab.click("Case")
+  tab.click("Save a copy")
+  last_download(tab)
+}
+
+pub fn downloaded_letter(tab: BrowserTab) -> Text {
+  go(tab, "Appeal")
+  tab.click("Download")
+  last_download(tab)
+}
+
+fn last_download(tab: BrowserTab) -> Text {
+  (tab.downloads().last() else panic("nothing was downloaded")).text()
+}
+
+pub fn close_case(tab: BrowserTab) {
+  for label in ["Case", "Close this case…", "Close and erase"] { tab.click(label) }
 }
 
 pub fn go(tab: BrowserTab, step: Str) { tab.click(css(".steps span", text: step)) }
@@ -32,6 +72,13 @@ pub fn read(tab: BrowserTab, step: Str, selector: Str) -> List<Text> {
   go(tab, step)
   tab.texts(css(selector))
 }
+
+pub fn labels(tab: BrowserTab) -> List<Text> { read(tab, "Evidence", ".statement .badge") }
+
+// The Evidence column of Findings.
+pub fn backing(tab: BrowserTab) -> List<Text> { read(tab, "Findings", "td .badge") }
+
+pub fn reminders(tab: BrowserTab) -> List<Text> { read(tab, "Appeal", ".reminders li") }
 
 // Each finding is an activity, what was awarded, and what the account has on every day. The rest
 // have (a) in both. A test's clock starts on 1 March 2027, so the appeal is in time.

@@ -1,7 +1,10 @@
 // Follows a document that's kept back through every screen that it touches.
 import test_tabs { BrowserTab, css, open_tab }
 import time
-import ./helpers { case_at, case_with, example_at, go, read }
+import ./helpers {
+  backing, case_at, case_with, downloaded_letter, example_at, go, labels, open_file, read,
+  reminders, saved_copy,
+}
 import ./rules/account { Account }
 import ./rules/case { Case }
 import ./rules/evidence { Document, Statement }
@@ -65,28 +68,11 @@ fn add_statement(tab: BrowserTab, title: Str, words: Str, activity: Str, descrip
   tab.click("Save statement")
 }
 
-fn open_elsewhere(file: [u8]) -> BrowserTab {
-  tab = open_tab("/", browser: "colleague")
-  tab.add_file("case.json", "application/json", file)
-  tab.type(css("input[type=file]"), "case.json")
-  tab
-}
-
 fn cards(tab: BrowserTab) -> List<Text> { read(tab, "Evidence", ".exhibit :is(.stamp, h3)") }
-
-fn labels(tab: BrowserTab) -> List<Text> { read(tab, "Evidence", ".statement .badge") }
-
-fn reminders(tab: BrowserTab) -> List<Text> { read(tab, "Appeal", ".reminders li") }
 
 // The letter's citations and marks, and then its list of documents.
 fn cited(tab: BrowserTab) -> List<Text> {
   read(tab, "Appeal", ".letter :is(cite, .marked, h3 ~ .detail > *)")
-}
-
-fn downloaded(tab: BrowserTab) -> Text {
-  go(tab, "Appeal")
-  tab.click("Download")
-  (tab.downloads().last() else panic("nothing was downloaded")).text()
 }
 
 // Which of the report's words, title, author and date are in this text.
@@ -107,7 +93,7 @@ test "the letter argues the same ground without the report, and the diary become
   toggle(tab, report)
   expect cited(tab) == ["E1, Diary", "E1", "Diary. Cited in ground 1."]
   expect tab.has_text(css(".letter"), "I should have 10 points, which means the lower rate.")
-  expect downloaded(tab).contains("E1: Diary. Cited in ground 1.")
+  expect downloaded_letter(tab).contains("E1: Diary. Cited in ground 1.")
   expect reminders(tab) == ["You’ve kept back 1 document"]
 }
 
@@ -116,10 +102,10 @@ test "nothing of the report is on the screen, on paper, in the copy or in the do
   tab = case_at("Evidence", report_and_diary())
   if not is_sent { toggle(tab, report) }
   expected = List.filled(4, is_sent)
-  expect traces(downloaded(tab)) == expected
+  expect traces(downloaded_letter(tab)) == expected
   expect traces(tab.screen()) == expected
   tab.click("Copy")
-  expect tab.copied() == downloaded(tab)
+  expect tab.copied() == downloaded_letter(tab)
   tab.set_printing(true)
   expect traces(tab.screen()) == expected
 }
@@ -136,31 +122,29 @@ fn expect_report_kept_back(tab: BrowserTab) {
 
 test "the report stays kept back after a reload and in a file, and unticking it loses nothing" {
   tab = case_at("Appeal", report_and_diary())
-  at_first = downloaded(tab)
+  at_first = downloaded_letter(tab)
   toggle(tab, report)
   expect_report_kept_back(tab)
   tab.reload()
   expect_report_kept_back(tab)
 
-  tab.click("Case")
-  tab.click("Save a copy")
-  other = open_elsewhere(tab.downloads()[1].body)
+  other = open_file(saved_copy(tab))
   expect_report_kept_back(other)
   toggle(other, report)
-  expect downloaded(other) == at_first
+  expect downloaded_letter(other) == at_first
   expect reminders(other) == []
 }
 
 test "the report's statements can be added, corrected and removed, and are still checked" {
   tab = with_report_kept_back()
-  before = downloaded(tab)
+  before = downloaded_letter(tab)
   go(tab, "Evidence")
   add_statement(tab, report, "Well groomed.", "Washing", "(a) Can wash and bathe unaided")
   expect labels(tab) == ["Kept back", "Kept back", "Contradiction", "Backs the account"]
   expect read(tab, "Findings", "h2.later") == ["1 contradiction"]
   expect tab.texts(css(".flags .detail"))[0].starts_with("{report}: “Well groomed.”")
   expect reminders(tab) == ["1 contradiction to look at", "You’ve kept back 1 document"]
-  expect downloaded(tab) == before
+  expect downloaded_letter(tab) == before
 
   go(tab, "Evidence")
   tab.click("Correct “Well groomed.”")
@@ -218,7 +202,7 @@ test "a ground that only kept-back documents backed is marked, and unsupported o
   tab = with_report_kept_back()
   toggle(tab, "Diary")
   expect tab.texts(css(".gaps, .empty")) == ["No document yet backs the account of “Cooking”."]
-  expect read(tab, "Findings", "td .badge") == ["No evidence"]
+  expect backing(tab) == ["No evidence"]
   expect read(tab, "Routes", ".on-documents p, .routes small")
     == ["On the documents alone: 4 points, no award.", "10 points · 1 without evidence"]
   expect cited(tab) == ["No supporting evidence. This ground rests on my own account alone."]
@@ -234,13 +218,13 @@ test "a milder diary gives a fallback once the report is kept back, unless it's 
   tab.click("Also argue Cooking (d), +3")
   expect cited(tab)[..2]
     == ["No supporting evidence for (e). That rests on my own account alone.", "E1, Diary"]
-  with_fallback = downloaded(tab)
+  with_fallback = downloaded_letter(tab)
 
   toggle(tab, "Diary")
   expect labels(tab) == ["Kept back", "Kept back", "Contradiction"]
   expect cited(tab) == ["No supporting evidence. This ground rests on my own account alone."]
   toggle(tab, "Diary")
-  expect downloaded(tab) == with_fallback
+  expect downloaded_letter(tab) == with_fallback
 }
 
 test "a kept-back statement that omits the risk has neither that label nor that mark" {
@@ -274,7 +258,7 @@ test "the reminder comes last, and leads to Evidence" {
 
 test "neither the download nor the printout says that anything was kept back" {
   tab = with_report_kept_back()
-  expect not downloaded(tab).lower_ascii().contains("kept back")
+  expect not downloaded_letter(tab).lower_ascii().contains("kept back")
   expect tab.screen().contains("kept back")
   tab.set_printing(true)
   expect not tab.screen().lower_ascii().contains("kept back")
@@ -322,9 +306,11 @@ test "the example has nothing kept back, and a new document's box starts unticke
 const file_from_before_the_box = `{"appeal_case":{"claimant":"Ivo Marsh","reference":"R-7","decided_on":"2027-02-20","entries":[["walking",{"awarded":"a","account":{"bad_days":7,"bad_day":"d","is_risky":false},"is_left_out":false,"is_fallback_ticked":false}],["stairs",{"awarded":"a"}],["journeys",{"awarded":"a"}]],"evidence":{"documents":[{"id":1,"title":"Note","author":"Dr Amis"}],"statements":[{"id":1,"activity":"walking","source":{"document":1},"words":"Stops.","page":"2","level":"d","when":"most_days","tells_of_risk":false}]},"is_example":false}}`
 
 test "a file from before the box opens with nothing kept back, and gives the letter that it did" {
-  tab = open_elsewhere(file_from_before_the_box.bytes)
+  tab = open_file(file_from_before_the_box)
   expect cards(tab) == ["E1", "Note"]
-  expect downloaded(tab).lines().filter(line => not line.is_empty() and not line.starts_with("--"))
+  expect downloaded_letter(tab)
+      .lines()
+      .filter(line => not line.is_empty() and not line.starts_with("--"))
     == [
       "Grounds of appeal",
       "Claimant: Ivo Marsh",

@@ -1,6 +1,6 @@
 // Follows the contradictions that turn on a risk of harm through every screen that they touch.
 import test_tabs { BrowserTab, css }
-import ./helpers { case_at, case_with, read }
+import ./helpers { case_at, case_with, read, reminders }
 import ./rules/account { Account, Days }
 import ./rules/case { Case }
 import ./rules/evidence { Document, Statement }
@@ -50,8 +50,6 @@ fn unticked_risk(bad_days: Days? = 3) -> Case {
 }
 
 fn contradictions(tab: BrowserTab) -> List<Text> { read(tab, "Findings", ".flags strong") }
-
-fn reminders(tab: BrowserTab) -> List<Text> { read(tab, "Appeal", ".reminders li") }
 
 fn washing_labels(tab: BrowserTab) -> List<Text> {
   tab.visit("/?step=account&activity=washing")

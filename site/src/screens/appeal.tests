@@ -2,7 +2,7 @@ import clock { FakeClock }
 import json
 import test_tabs { BrowserTab, css, open_blank_tab, open_tab, wait }
 import time
-import ../helpers { blank_case, case_at, case_with, example_at }
+import ../helpers { blank_case, case_at, case_with, example_at, reminders, store_case, store_json }
 import ../rules/account { Account }
 import ../rules/case { Case, Entry }
 import ../rules/evidence { Document, Statement, When }
@@ -41,7 +41,7 @@ test "the letter numbers its grounds, cites the evidence and marks what has none
   expect tab.is_visible(
     "Rheumatology clinic letter, Dr Anand, 14 September 2026. Cited in grounds 1 and 6."
   )
-  expect tab.texts(css(".reminders li")) == [
+  expect reminders(tab) == [
     "No evidence supports grounds 2, 5 and 7",
     "Fallbacks could secure the lower rate for Getting around",
     "3 contradictions to look at",
@@ -80,7 +80,7 @@ test "a blank case has no letter, and says what it needs" {
   tab = blank_case()
   tab.click("Appeal")
   expect tab.count(css(".letter")) == 0 and not tab.is_visible("Download")
-  expect tab.texts(css(".reminders li")) == [
+  expect reminders(tab) == [
     "The name, reference or date is missing",
     "Daily living is left out until all its points are entered",
     "Getting around is left out until all its points are entered",
@@ -108,7 +108,7 @@ fn longest_appeal() -> (BrowserTab, Case) {
   }
 
   tab = open_tab("/?step=appeal")
-  tab.store(:unsent, "appeal", "\{\"case\":{json.encode(case)}}")
+  store_case(tab, case)
   (tab, case)
 }
 
@@ -162,8 +162,7 @@ fn shown(block: Block) -> List<Text> {
 
 test "a quote that can't be seen doesn't take a ground's mark away" {
   (tab, case) = longest_appeal()
-  saved = json.encode(case).replace("Entry 0", "\u{ad}")
-  tab.store(:unsent, "appeal", "\{\"case\":{saved}}")
+  store_json(tab, json.encode(case).replace("Entry 0", "\u{ad}"))
   expect tab.texts(css(".letter :is(h3, blockquote > *, .marked)"))[1..3]
     == ["Ground 1: Cooking", mark]
 }
@@ -206,7 +205,7 @@ test "a ground that rests on a risk isn't backed by a document that doesn't spea
   tab.click("Evidence")
   expect tab.texts(css(".gaps")) == ["No document yet backs the account of “Washing”."]
   tab.click("Appeal")
-  expect tab.texts(css(".reminders li")) == ["No evidence supports ground 1"]
+  expect reminders(tab) == ["No evidence supports ground 1"]
   tab.click("Download")
   expect tab.downloads()[0].text().lines().filter(line => line.starts_with("["))
     == ["[{risk_mark}]"]
@@ -349,7 +348,7 @@ test "an open page gives the all-clear just from the day of the decision to the 
   tab = open_blank_tab()
   tab.set_time_zone(name)
   tab.visit("/?step=appeal")
-  tab.store(:unsent, "appeal", "\{\"case\":{json.encode(Case { ..case_with([]), decided_on })}}")
+  store_case(tab, Case { ..case_with([]), decided_on })
   for _ in 0..42 {
     age = time.days_between(decided_on, time.date(Clock.now() + 1m * minutes_ahead))
     expect checks(tab) == [

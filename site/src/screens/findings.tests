@@ -1,6 +1,5 @@
-import json
 import test_tabs { BrowserTab, css, open_tab }
-import ../helpers { blank_case, case_at, case_with, example_at }
+import ../helpers { backing, blank_case, case_at, case_with, example_at, store_case }
 import ../rules/account { Account, Days }
 import ../rules/case { Entry }
 import ../rules/evidence { Statement }
@@ -12,7 +11,7 @@ test "the table sets the decision beside the account" {
   expect tab.texts(css("td:nth-child(2) b")) == ["2", "0", "2", "0", "1", "0", "1", "3", "1", "0"]
   expect tab.texts(css("td:nth-child(3) b")) == ["5", "2", "4", "4", "2", "0", "0", "6", "4", "0"]
   expect tab.texts(css("td:nth-child(4) b")) == ["+3", "+2", "+2", "+4", "+1", "−1", "+3", "+3"]
-  expect tab.texts(css("td .badge"))
+  expect backing(tab)
     == ["Backed", "No evidence", "Backed", "Backed", "No evidence", "Backed", "Backs only (c)"]
   expect tab.texts(css(".effect"))[4..8]
     == ["Could raise the award", "Agreed", "At risk", "Could raise the award"]
@@ -140,11 +139,11 @@ test "whatever the page rules out stays ruled out once the account is finished" 
   }
 
   tab = open_tab("/")
-  tab.store(:unsent, "appeal", "\{\"case\":{json.encode(so_far)}}")
+  store_case(tab, so_far)
   early = ruled_out(tab)
   said_to_agree = tab.is_visible("Nothing that’s been entered so far conflicts with anything else.")
 
-  tab.store(:unsent, "appeal", "\{\"case\":{json.encode(finished)}}")
+  store_case(tab, finished)
   in_the_end = ruled_out(tab)
   expect early.filter(verdict => not in_the_end.has(verdict)) == []
   if said_to_agree {

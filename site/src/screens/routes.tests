@@ -1,5 +1,5 @@
 import test_tabs { BrowserTab, css }
-import ../helpers { blank_case, case_at, case_with, example_at }
+import ../helpers { blank_case, case_at, case_with, example_at, reminders }
 
 with test_tabs
 
@@ -158,8 +158,7 @@ fn losses(tab: BrowserTab) -> List<Text> {
 }
 
 fn loss_reminders(tab: BrowserTab) -> List<Text> {
-  tab.click("Appeal")
-  tab.texts(css(".reminders li", showing: "Appealing could lose"))
+  reminders(tab).filter(text => text.contains("Appealing could lose"))
 }
 
 test "the total without the points at risk follows the ticks" {
