@@ -1,5 +1,5 @@
 import test_tabs { css, open_tab }
-import ./helpers { blank_case, example_at }
+import ./helpers { add_document, add_statement, blank_case, example_at, plain_mark }
 
 with test_tabs
 
@@ -13,19 +13,17 @@ test "an adviser goes from a blank form to a letter" {
   tab.click("7 bad days")
   tab.click("Bad days: Can walk 20 metres at most")
   tab.click("Appeal")
-  expect tab.texts(css(".marked"))
-    == ["No supporting evidence. This ground rests on my own account alone."]
+  expect tab.texts(css(".marked")) == [plain_mark]
 
   tab.click("No evidence supports ground 1")
-  tab.click("Add a document")
-  tab.type("Title", "Physiotherapy note")
-  tab.click("Save document")
-  tab.click("Add a statement from Physiotherapy note")
-  tab.type("Exact words", "Stops after 15 metres.")
-  tab.type("Activity", "Walking")
-  tab.type("Which days", "On most days")
-  tab.type("Description that it fits", "(d) Can walk 20 metres at most")
-  tab.click("Save statement")
+  add_document(tab, "Physiotherapy note")
+  add_statement(
+    tab,
+    "Physiotherapy note",
+    "Stops after 15 metres.",
+    "Walking",
+    "(d) Can walk 20 metres at most",
+  )
   tab.click("Appeal")
   expect tab.count(css(".marked")) == 0
   expect tab.texts(css("cite")) == ["E1, Physiotherapy note"]

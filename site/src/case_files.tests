@@ -1,6 +1,8 @@
 import json
 import test_tabs { css, open_tab, wait }
-import ./helpers { blank_case, close_case, example_at, open_file, saved_copy, store_json }
+import ./helpers {
+  blank_case, close_case, example_at, open_file, plain_mark, risk_box, saved_copy, store_json,
+}
 
 with test_tabs
 
@@ -136,7 +138,7 @@ test "a file from before the tick box opens, with no statement ticked" {
   tab = open_file(as_file(case_json("Note", "Stops.")))
   tab.click("Evidence")
   tab.click("Correct “Stops.”")
-  expect not tab.is_checked("Says that trying alone would risk harm")
+  expect not tab.is_checked(risk_box)
 }
 
 test "a file from before fallbacks opens, with none ticked" {
@@ -156,8 +158,7 @@ test "a blank that's already in the browser isn't quoted, and its ground is mark
   (title, words) = each(blanks)
   tab = open_tab("/?step=appeal")
   store_json(tab, case_json(title, words))
-  expect tab.texts(css(".letter :is(blockquote > *, .marked)"))
-    == ["No supporting evidence. This ground rests on my own account alone."]
+  expect tab.texts(css(".letter :is(blockquote > *, .marked)")) == [plain_mark]
   expect tab.is_visible("No documents are cited.")
 }
 

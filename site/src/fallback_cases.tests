@@ -1,8 +1,9 @@
 // Follows a fallback through every screen that it touches.
 import test_tabs { BrowserTab, css, open_tab }
 import ./helpers {
-  backing, case_at, case_with, downloaded_letter, example_at, go, labels, open_file, read,
-  reminders, saved_copy,
+  add_document, add_statement, backing, case_at, case_with, correct_description, downloaded_letter,
+  example_at, go, labels, mark_for_e, open_file, plain_mark, read, reminders, risk_mark, saved_copy,
+  tick_risk,
 }
 import ./rules/account { Account }
 import ./rules/case { Case }
@@ -79,20 +80,6 @@ test "only the evidence that fits the fallback is labelled as backing it" {
   expect labels(tab) == ["Doesn’t mention the risk", "Backs a fallback", "Contradiction"]
   expect tab.count(css(".statement:nth-child(2) .badge")) == 2
   expect backing(tab) == ["Backs only (d)"]
-}
-
-fn tick_risk(tab: BrowserTab, words: Str) {
-  go(tab, "Evidence")
-  tab.click("Correct “{words}”")
-  tab.click("Says that trying alone would risk harm")
-  tab.click("Save statement")
-}
-
-fn correct(tab: BrowserTab, words: Str, description: Str) {
-  go(tab, "Evidence")
-  tab.click("Correct “{words}”")
-  tab.type("Description that it fits", description)
-  tab.click("Save statement")
 }
 
 fn argue(tab: BrowserTab, box: Str) {
@@ -180,7 +167,7 @@ test "the total on the documents alone is also given without the points at risk"
     "Also argue Walking (c), +6",
   ]
 
-  correct(tab, walked, "(d) Can walk 20 metres at most")
+  correct_description(tab, walked, "(d) Can walk 20 metres at most")
   expect on_documents(tab) == [
     "On the documents alone: 11 points, the lower rate. Without the points at risk: 9 points, the lower rate.",
     "Also argue Walking (d), +9",
@@ -213,9 +200,9 @@ test "a route is enough on its fallbacks only while they're ticked, and reach it
   expect route_notes(tab) == ["14 points · 1 without evidence"]
   tab.click(cooking_box)
   expect route_notes(tab) == ["14 points · 1 without evidence · enough on its fallbacks"]
-  correct(tab, helped, "(c) Needs prompting to cook a simple meal")
+  correct_description(tab, helped, "(c) Needs prompting to cook a simple meal")
   expect route_notes(tab) == ["14 points · 1 without evidence"]
-  correct(tab, helped, "(e) Cannot cook at all")
+  correct_description(tab, helped, "(e) Cannot cook at all")
   expect route_notes(tab) == ["14 points · fully backed"]
 }
 
@@ -224,7 +211,7 @@ test "a route's fallbacks have to be enough without the points at risk" {
   argue(tab, "Walking (c), +6")
   higher = "14 points · 1 without evidence · falls short without the 2 points at risk"
   expect route_notes(tab) == ["14 points · 1 without evidence", higher]
-  correct(tab, walked, "(d) Can walk 20 metres at most")
+  correct_description(tab, walked, "(d) Can walk 20 metres at most")
   expect route_notes(tab) == ["14 points · 1 without evidence · enough on its fallbacks", higher]
 }
 
@@ -290,9 +277,6 @@ fn argued(tab: BrowserTab) -> List<Text> {
   texts[start + 3..].filter(text => text != "Evidence relied on")
 }
 
-const plain_mark = "No supporting evidence. This ground rests on my own account alone."
-const mark_for_e = "No supporting evidence for (e). That rests on my own account alone."
-const risk_mark = "No supporting evidence of the risk of harm. That rests on my own account alone."
 const at_least = "If that is not accepted, it should at least have found"
 const at_least_d = "{at_least} (d) “Needs someone’s help to cook a simple meal”, for 5 points."
 const at_least_c = "{at_least} (c) “Needs prompting to cook a simple meal”, for 3 points."
@@ -318,21 +302,12 @@ test "a fallback is argued only while its dispute is ticked too" {
   expect read(tab, "Appeal", ".letter, .reminders") == written
 }
 
-fn add_from_clinic(tab: BrowserTab, words: Str) {
-  tab.click("Add a statement from Clinic letter")
-  tab.type("Exact words", words)
-  tab.type("Activity", "Cooking")
-  tab.type("Which days", "On most days")
-  tab.type("Description that it fits", "(d) Needs someone’s help to cook a simple meal")
-  tab.click("Save statement")
-}
-
 test "a ticked fallback follows the evidence as it changes, goes and comes back" {
   tab = case_at("Routes", cannot_cook())
   tab.click(cooking_box)
   expect argued(tab) == [mark_for_e, at_least_d, "“{helped}”", "E1, Diary", "E1", diary_cited]
 
-  correct(tab, helped, "(c) Needs prompting to cook a simple meal")
+  correct_description(tab, helped, "(c) Needs prompting to cook a simple meal")
   offered: List<Text> = [
     "On the documents alone: 9 points, no award.",
     "Also argue Cooking (c), +1",
@@ -342,17 +317,23 @@ test "a ticked fallback follows the evidence as it changes, goes and comes back"
   expect from_diary == [mark_for_e, at_least_c, "“{helped}”", "E1, Diary", "E1", diary_cited]
 
   go(tab, "Evidence")
-  tab.click("Add a document")
-  tab.type("Title", "Clinic letter")
-  tab.click("Save document")
-  add_from_clinic(tab, "Weak grip.")
-  add_from_clinic(tab, "Drops pans.")
+  add_document(tab, "Clinic letter")
+  for words in ["Weak grip.", "Drops pans."] {
+    add_statement(
+      tab,
+      "Clinic letter",
+      words,
+      "Cooking",
+      "(d) Needs someone’s help to cook a simple meal",
+    )
+  }
+
   (clinic, clinic_cited) = ("E2, Clinic letter", "Clinic letter. Cited in ground 1.")
   expect on_documents(tab) == ["On the documents alone: 11 points, the lower rate.", cooking_box]
   expect argued(tab)
     == [mark_for_e, at_least_d, "“Weak grip.”", clinic, "“Drops pans.”", clinic, "E2", clinic_cited]
 
-  correct(tab, "Drops pans.", "(e) Cannot cook at all")
+  correct_description(tab, "Drops pans.", "(e) Cannot cook at all")
   expect backing(tab) == ["Backed"] and on_documents(tab) == []
   expect argued(tab) == ["“Drops pans.”", clinic, "E2", clinic_cited]
 
@@ -444,7 +425,7 @@ test "the alternative says when it wouldn't change the award, and goes with its 
   tab = case_at("Routes", cannot_cook(statement: said(:cooking, :c, helped)))
   argue(tab, "Cooking (c), +1")
   expect requests(tab)[0].ends_with(" {alternative} 9 points, which would not change the award.")
-  correct(tab, helped, "(e) Cannot cook at all")
+  correct_description(tab, helped, "(e) Cannot cook at all")
   expect requests(tab)[0].ends_with("reached by ground 1 alone.")
 }
 

@@ -6,6 +6,19 @@ import ./rules/account { Account }
 import ./rules/case { Case, Entry }
 import ./rules/scheme { Activity, Level }
 
+pub const plain_mark = "No supporting evidence. This ground rests on my own account alone."
+pub const mark_for_e = "No supporting evidence for (e). That rests on my own account alone."
+
+pub const risk_mark =
+  "No supporting evidence of the risk of harm. That rests on my own account alone."
+
+pub const all_clear = "Nothing is missing, and nothing conflicts."
+pub const no_conflict = "Nothing that’s been entered so far conflicts with anything else."
+pub const untold_risk = "A statement tells of a risk that the account doesn’t"
+
+pub const risk_box = "Says that trying alone would risk harm"
+pub const keep_back_box = "Keep back from the appeal"
+
 pub fn blank_case() -> BrowserTab {
   tab = open_tab("/")
   tab.click("Start a case")
@@ -79,6 +92,48 @@ pub fn labels(tab: BrowserTab) -> List<Text> { read(tab, "Evidence", ".statement
 pub fn backing(tab: BrowserTab) -> List<Text> { read(tab, "Findings", "td .badge") }
 
 pub fn reminders(tab: BrowserTab) -> List<Text> { read(tab, "Appeal", ".reminders li") }
+
+pub fn add_document(tab: BrowserTab, title: Str) {
+  tab.click("Add a document")
+  tab.type("Title", title)
+  tab.click("Save document")
+}
+
+// Ticks or unticks a document's box, and saves it.
+pub fn toggle_kept_back(tab: BrowserTab, title: Str) {
+  go(tab, "Evidence")
+  tab.click("Correct {title}")
+  tab.click(keep_back_box)
+  tab.click("Save document")
+}
+
+pub fn add_statement(tab: BrowserTab, source: Str, words: Str, activity: Str, description: Str) {
+  tab.click("Add a statement from {source}")
+  tab.type("Activity", activity)
+  fill_statement(tab, words, description)
+  tab.click("Save statement")
+}
+
+// Fills in an open dialog that has its source and its activity, with a statement about most days.
+pub fn fill_statement(tab: BrowserTab, words: Str, description: Str) {
+  tab.type("Exact words", words)
+  tab.type("Which days", "On most days")
+  tab.type("Description that it fits", description)
+}
+
+pub fn correct_description(tab: BrowserTab, words: Str, description: Str) {
+  go(tab, "Evidence")
+  tab.click("Correct “{words}”")
+  tab.type("Description that it fits", description)
+  tab.click("Save statement")
+}
+
+pub fn tick_risk(tab: BrowserTab, words: Str) {
+  go(tab, "Evidence")
+  tab.click("Correct “{words}”")
+  tab.click(risk_box)
+  tab.click("Save statement")
+}
 
 // Each finding is an activity, what was awarded, and what the account has on every day. The rest
 // have (a) in both. A test's clock starts on 1 March 2027, so the appeal is in time.

@@ -2,8 +2,9 @@
 import test_tabs { BrowserTab, css, open_tab }
 import time
 import ./helpers {
-  backing, case_at, case_with, downloaded_letter, example_at, go, labels, open_file, read,
-  reminders, saved_copy,
+  add_document, add_statement, backing, case_at, case_with, correct_description, downloaded_letter,
+  example_at, go, keep_back_box, labels, mark_for_e, open_file, plain_mark, read, reminders,
+  saved_copy, toggle_kept_back,
 }
 import ./rules/account { Account }
 import ./rules/case { Case }
@@ -12,7 +13,6 @@ import ./rules/evidence { Document, Statement }
 with test_tabs
 
 const report = "Psychiatric report"
-const box = "Keep back from the appeal"
 
 // Each document has one statement that fits Cooking (e) on most days.
 fn report_and_diary() -> Case {
@@ -39,33 +39,10 @@ fn report_and_diary() -> Case {
   case
 }
 
-// Ticks or unticks a document's box, and saves it.
-fn toggle(tab: BrowserTab, title: Str) {
-  go(tab, "Evidence")
-  tab.click("Correct {title}")
-  tab.click(box)
-  tab.click("Save document")
-}
-
 fn with_report_kept_back() -> BrowserTab {
   tab = case_at("Evidence", report_and_diary())
-  toggle(tab, report)
+  toggle_kept_back(tab, report)
   tab
-}
-
-fn add_document(tab: BrowserTab, title: Str) {
-  tab.click("Add a document")
-  tab.type("Title", title)
-  tab.click("Save document")
-}
-
-fn add_statement(tab: BrowserTab, title: Str, words: Str, activity: Str, description: Str) {
-  tab.click("Add a statement from {title}")
-  tab.type("Exact words", words)
-  tab.type("Activity", activity)
-  tab.type("Which days", "On most days")
-  tab.type("Description that it fits", description)
-  tab.click("Save statement")
 }
 
 fn cards(tab: BrowserTab) -> List<Text> { read(tab, "Evidence", ".exhibit :is(.stamp, h3)") }
@@ -90,7 +67,7 @@ test "the letter argues the same ground without the report, and the diary become
     "E2",
     "Diary. Cited in ground 1.",
   ]
-  toggle(tab, report)
+  toggle_kept_back(tab, report)
   expect cited(tab) == ["E1, Diary", "E1", "Diary. Cited in ground 1."]
   expect tab.has_text(css(".letter"), "I should have 10 points, which means the lower rate.")
   expect downloaded_letter(tab).contains("E1: Diary. Cited in ground 1.")
@@ -100,7 +77,7 @@ test "the letter argues the same ground without the report, and the diary become
 test "nothing of the report is on the screen, on paper, in the copy or in the download" {
   is_sent = each(true, false)
   tab = case_at("Evidence", report_and_diary())
-  if not is_sent { toggle(tab, report) }
+  if not is_sent { toggle_kept_back(tab, report) }
   expected = List.filled(4, is_sent)
   expect traces(downloaded_letter(tab)) == expected
   expect traces(tab.screen()) == expected
@@ -123,14 +100,14 @@ fn expect_report_kept_back(tab: BrowserTab) {
 test "the report stays kept back after a reload and in a file, and unticking it loses nothing" {
   tab = case_at("Appeal", report_and_diary())
   at_first = downloaded_letter(tab)
-  toggle(tab, report)
+  toggle_kept_back(tab, report)
   expect_report_kept_back(tab)
   tab.reload()
   expect_report_kept_back(tab)
 
   other = open_file(saved_copy(tab))
   expect_report_kept_back(other)
-  toggle(other, report)
+  toggle_kept_back(other, report)
   expect downloaded_letter(other) == at_first
   expect reminders(other) == []
 }
@@ -146,10 +123,7 @@ test "the report's statements can be added, corrected and removed, and are still
   expect reminders(tab) == ["1 contradiction to look at", "You’ve kept back 1 document"]
   expect downloaded_letter(tab) == before
 
-  go(tab, "Evidence")
-  tab.click("Correct “Well groomed.”")
-  tab.type("Description that it fits", "(b) Needs a seat, a rail or another aid to wash")
-  tab.click("Save statement")
+  correct_description(tab, "Well groomed.", "(b) Needs a seat, a rail or another aid to wash")
   expect labels(tab) == ["Kept back", "Kept back", "Backs the account"]
   tab.click("Remove “Well groomed.”")
   tab.click("Remove")
@@ -168,7 +142,7 @@ test "a document that isn't cited keeps its number, unless it's kept back too" {
     "E3", "Clinic letter. Cited in ground 1.",
   ]
 
-  toggle(tab, "Pharmacy list")
+  toggle_kept_back(tab, "Pharmacy list")
   expect read(tab, "Evidence", ".stamp") == ["Kept back", "E1", "Kept back", "E2"]
   expect cited(tab) == [
     "E1, Diary", "E2, Clinic letter",
@@ -181,13 +155,13 @@ test "a document that isn't cited keeps its number, unless it's kept back too" {
 test "the box is saved with its document, outlasts a correction, and removal still asks" {
   tab = case_at("Evidence", report_and_diary())
   tab.click("Correct {report}")
-  tab.click(box)
+  tab.click(keep_back_box)
   tab.click("Cancel")
   expect cards(tab) == ["E1", report, "E2", "Diary"]
 
-  toggle(tab, report)
+  toggle_kept_back(tab, report)
   tab.click("Correct {report}")
-  expect tab.is_checked(box)
+  expect tab.is_checked(keep_back_box)
   tab.type("Title", "Crisis report")
   tab.click("Save document")
   expect cards(tab) == ["Kept back", "Crisis report", "E1", "Diary"]
@@ -200,12 +174,12 @@ test "the box is saved with its document, outlasts a correction, and removal sti
 
 test "a ground that only kept-back documents backed is marked, and unsupported on every screen" {
   tab = with_report_kept_back()
-  toggle(tab, "Diary")
+  toggle_kept_back(tab, "Diary")
   expect tab.texts(css(".gaps, .empty")) == ["No document yet backs the account of “Cooking”."]
   expect backing(tab) == ["No evidence"]
   expect read(tab, "Routes", ".on-documents p, .routes small")
     == ["On the documents alone: 4 points, no award.", "10 points · 1 without evidence"]
-  expect cited(tab) == ["No supporting evidence. This ground rests on my own account alone."]
+  expect cited(tab) == [plain_mark]
   expect tab.is_visible("No documents are cited.")
 }
 
@@ -213,17 +187,16 @@ test "a milder diary gives a fallback once the report is kept back, unless it's 
   var case = report_and_diary()
   case.evidence.put_statement(Statement { ..case.evidence.statements[1], level: :d })
   tab = case_at("Evidence", case)
-  toggle(tab, report)
+  toggle_kept_back(tab, report)
   go(tab, "Routes")
   tab.click("Also argue Cooking (d), +3")
-  expect cited(tab)[..2]
-    == ["No supporting evidence for (e). That rests on my own account alone.", "E1, Diary"]
+  expect cited(tab)[..2] == [mark_for_e, "E1, Diary"]
   with_fallback = downloaded_letter(tab)
 
-  toggle(tab, "Diary")
+  toggle_kept_back(tab, "Diary")
   expect labels(tab) == ["Kept back", "Kept back", "Contradiction"]
-  expect cited(tab) == ["No supporting evidence. This ground rests on my own account alone."]
-  toggle(tab, "Diary")
+  expect cited(tab) == [plain_mark]
+  toggle_kept_back(tab, "Diary")
   expect downloaded_letter(tab) == with_fallback
 }
 
@@ -237,15 +210,15 @@ test "a kept-back statement that omits the risk has neither that label nor that 
 
   tab = case_at("Evidence", case)
   expect labels(tab) == ["Doesn’t mention the risk"]
-  toggle(tab, report)
+  toggle_kept_back(tab, report)
   expect labels(tab) == ["Kept back"]
-  expect cited(tab) == ["No supporting evidence. This ground rests on my own account alone."]
+  expect cited(tab) == [plain_mark]
 }
 
 test "the reminder comes last, and leads to Evidence" {
   tab = example_at("Routes")
   tab.click("Dispute Using stairs")
-  toggle(tab, "Care diary")
+  toggle_kept_back(tab, "Care diary")
   expect reminders(tab) == [
     "No evidence supports grounds 2, 4 and 5",
     "3 contradictions to look at",
@@ -270,8 +243,8 @@ test "a correction that was begun earlier doesn't send what another tab has sinc
   tab.type("Title", "Crisis report")
 
   other = open_tab("/")
-  toggle(other, report)
-  expect tab.is_checked(box)
+  toggle_kept_back(other, report)
+  expect tab.is_checked(keep_back_box)
   tab.click("Save document")
   expect cards(other) == ["Kept back", "Crisis report", "E1", "Diary"]
 }
@@ -281,9 +254,9 @@ test "a box that another tab ticked can still be unticked" {
   tab.click("Correct {report}")
 
   other = open_tab("/")
-  toggle(other, report)
-  tab.click(box)
-  toggle(other, "Diary")
+  toggle_kept_back(other, report)
+  tab.click(keep_back_box)
+  toggle_kept_back(other, "Diary")
   tab.click("Save document")
   expect cards(other) == ["E1", report, "Kept back", "Diary"]
 }
@@ -300,7 +273,7 @@ test "the example has nothing kept back, and a new document's box starts unticke
   ]
   expect read(tab, "Evidence", ".stamp") == ["E1", "E2", "E3"]
   tab.click("Add a document")
-  expect not tab.is_checked(box)
+  expect not tab.is_checked(keep_back_box)
 }
 
 const file_from_before_the_box = `{"appeal_case":{"claimant":"Ivo Marsh","reference":"R-7","decided_on":"2027-02-20","entries":[["walking",{"awarded":"a","account":{"bad_days":7,"bad_day":"d","is_risky":false},"is_left_out":false,"is_fallback_ticked":false}],["stairs",{"awarded":"a"}],["journeys",{"awarded":"a"}]],"evidence":{"documents":[{"id":1,"title":"Note","author":"Dr Amis"}],"statements":[{"id":1,"activity":"walking","source":{"document":1},"words":"Stops.","page":"2","level":"d","when":"most_days","tells_of_risk":false}]},"is_example":false}}`

@@ -1,6 +1,6 @@
 // Follows the contradictions that turn on a risk of harm through every screen that they touch.
 import test_tabs { BrowserTab, css }
-import ./helpers { case_at, case_with, read, reminders }
+import ./helpers { all_clear, case_at, case_with, read, reminders, untold_risk }
 import ./rules/account { Account, Days }
 import ./rules/case { Case }
 import ./rules/evidence { Document, Statement }
@@ -18,8 +18,6 @@ const never_alone = Statement {
   when: :bad_days,
   tells_of_risk: true,
 }
-
-const untold = "A statement tells of a risk that the account doesn’t"
 
 // The GP and the claimant both tell of a risk in washing, and the account's box is unticked.
 fn unticked_risk(bad_days: Days? = 3) -> Case {
@@ -58,7 +56,8 @@ fn washing_labels(tab: BrowserTab) -> List<Text> {
 
 test "statements that tell of a risk contradict an account that doesn't, and change no score" {
   tab = case_at("Findings", unticked_risk())
-  expect tab.texts(css("h2")) == ["2 contradictions"] and contradictions(tab) == [untold, untold]
+  expect tab.texts(css("h2")) == ["2 contradictions"]
+    and contradictions(tab) == [untold_risk, untold_risk]
   expect tab.texts(css(".flags .detail")) == [
     "E1, GP letter: “Must never wash alone in a flare” That says that trying alone would risk harm, but the account’s box for that is unticked.",
     "The claimant: “I would fall” That says that trying alone would risk harm, but the account’s box for that is unticked.",
@@ -67,7 +66,7 @@ test "statements that tell of a risk contradict an account that doesn't, and cha
     == "Ask the claimant whether trying this alone on a bad day would risk harm."
   expect tab.texts(css(".effect"))[2] == "Agreed"
   expect washing_labels(tab) == ["Contradiction", "Contradiction"]
-  expect tab.texts(css(".flags strong")) == [untold, untold]
+  expect tab.texts(css(".flags strong")) == [untold_risk, untold_risk]
   expect reminders(tab) == ["2 contradictions to look at"]
   expect tab.has_text(css(".letter"), "I should have 7 points")
 }
@@ -77,7 +76,7 @@ test "ticking the account's box settles it, and opens a fully backed route" {
   tab.visit("/?step=account&activity=washing")
   tab.click("On a bad day, trying this alone would risk harm")
   expect contradictions(tab) == [] and reminders(tab) == []
-  expect tab.is_visible("Nothing is missing, and nothing conflicts.")
+  expect tab.is_visible(all_clear)
   expect tab.has_text(css(".letter"), "I should have 13 points")
   expect tab.has_text(css(".letter"), "reached by ground 2 alone.")
   expect read(tab, "Routes", "[data-rate=lower] small") == ["10 points · fully backed"]
@@ -86,9 +85,9 @@ test "ticking the account's box settles it, and opens a fully backed route" {
 test "the risk is a contradiction from one bad day" {
   harsher = "A statement describes more difficulty than the account"
   weeks: List<(Days?, List<Text>)> = [
-    (1, [untold, untold]),
-    (5, [untold, untold]),
-    (7, [untold, untold]),
+    (1, [untold_risk, untold_risk]),
+    (5, [untold_risk, untold_risk]),
+    (7, [untold_risk, untold_risk]),
     (0, [harsher, harsher]),
     (none, []),
   ]
@@ -104,7 +103,7 @@ test "it's one whoever told of it, even the assessor or a document that's kept b
     case.evidence.put_document(Document { ..gp_letter, is_kept_back: true })
   }
 
-  expect contradictions(case_at("Findings", case)) == [untold, untold]
+  expect contradictions(case_at("Findings", case)) == [untold_risk, untold_risk]
 }
 
 test "it counts beside the statement's other contradiction, under one label" {
@@ -112,7 +111,7 @@ test "it counts beside the statement's other contradiction, under one label" {
   case.evidence.put_statement(Statement { ..never_alone, level: :d })
   tab = case_at("Findings", case)
   expect contradictions(tab)
-    == ["A statement describes less difficulty than the account", untold, untold]
+    == ["A statement describes less difficulty than the account", untold_risk, untold_risk]
   expect washing_labels(tab) == ["Contradiction", "Contradiction"]
   expect reminders(tab) == ["3 contradictions to look at"]
 }

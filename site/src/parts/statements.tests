@@ -1,10 +1,9 @@
 import test_tabs { css, role }
-import ../helpers { blank_case, example_at }
+import ../helpers { blank_case, example_at, risk_box }
 
 with test_tabs
 
 const own_words = "“I can’t hold a knife or lift a pan, so Nina chops and drains everything.”"
-const risk_box = "Says that trying alone would risk harm"
 
 test "an activity's statements say who made them and how they bear on the account" {
   tab = example_at("Account")

@@ -2,16 +2,16 @@ import clock { FakeClock }
 import json
 import test_tabs { BrowserTab, css, open_blank_tab, open_tab, wait }
 import time
-import ../helpers { blank_case, case_at, case_with, example_at, reminders, store_case, store_json }
+import ../helpers {
+  all_clear, blank_case, case_at, case_with, example_at, plain_mark, reminders, risk_mark,
+  store_case, store_json, tick_risk,
+}
 import ../rules/account { Account }
 import ../rules/case { Case, Entry }
 import ../rules/evidence { Document, Statement, When }
 import ../rules/scheme { Activity }
 
 with test_tabs
-
-const mark = "No supporting evidence. This ground rests on my own account alone."
-const risk_mark = "No supporting evidence of the risk of harm. That rests on my own account alone."
 
 test "the letter numbers its grounds, cites the evidence and marks what has none" {
   tab = example_at("Appeal")
@@ -23,19 +23,19 @@ test "the letter numbers its grounds, cites the evidence and marks what has none
     "E1, Rheumatology clinic letter, page 2",
     "Ground 2: Eating and drinking",
     "My own words",
-    mark,
+    plain_mark,
     "Ground 3: Washing",
     "My own words",
     "E3, Home visit report, page 4",
     "Ground 4: Dressing",
     "E2, Care diary, page 3",
     "Ground 5: Taking medicines",
-    mark,
+    plain_mark,
     "Ground 6: Walking",
     "My own words",
     "E1, Rheumatology clinic letter, page 1",
     "Ground 7: Using stairs",
-    mark,
+    plain_mark,
     "Evidence relied on",
   ]
   expect tab.is_visible(
@@ -65,7 +65,7 @@ test "the copy and the download have the same letter, with its marks" {
   tab.click("Download")
   text = tab.downloads()[0].text()
   expect tab.copied() == text
-  expect text.lines().count(line => line == "[{mark}]") == 3
+  expect text.lines().count(line => line == "[{plain_mark}]") == 3
 }
 
 test "a printout has the letter and its marks, but not the adviser's reminders" {
@@ -118,15 +118,15 @@ test "all ten grounds keep their quotes and marks, on the screen and on paper" {
   expect tab.texts(css(".letter :is(h3, blockquote > *, .marked)")) == [
     "What I ask for",
     "Ground 1: Cooking", "“Entry 0”", "E1, Diary",
-    "Ground 2: Eating and drinking", mark,
-    "Ground 3: Washing", mark,
-    "Ground 4: Dressing", mark,
-    "Ground 5: Taking medicines", mark,
-    "Ground 6: Talking with others", mark,
-    "Ground 7: Managing money", mark,
-    "Ground 8: Walking", mark,
+    "Ground 2: Eating and drinking", plain_mark,
+    "Ground 3: Washing", plain_mark,
+    "Ground 4: Dressing", plain_mark,
+    "Ground 5: Taking medicines", plain_mark,
+    "Ground 6: Talking with others", plain_mark,
+    "Ground 7: Managing money", plain_mark,
+    "Ground 8: Walking", plain_mark,
     "Ground 9: Using stairs", "“Entry 1”", "E1, Diary",
-    "Ground 10: Making journeys", mark,
+    "Ground 10: Making journeys", plain_mark,
     "Evidence relied on",
   ]
 }
@@ -164,7 +164,7 @@ test "a quote that can't be seen doesn't take a ground's mark away" {
   (tab, case) = longest_appeal()
   store_json(tab, json.encode(case).replace("Entry 0", "\u{ad}"))
   expect tab.texts(css(".letter :is(h3, blockquote > *, .marked)"))[1..3]
-    == ["Ground 1: Cooking", mark]
+    == ["Ground 1: Cooking", plain_mark]
 }
 
 test "a name that can't be seen is shown as not given, and pointed out" {
@@ -218,9 +218,7 @@ test "a ground that rests on a risk isn't backed by a document that doesn't spea
 test "ticking the statement backs the ground, and takes the mark away" {
   tab = case_at("Evidence", risky_washing())
   expect tab.texts(css(".statement .badge")) == ["Doesn’t mention the risk"]
-  tab.click("Correct “I washed her twice this week.”")
-  tab.click("Says that trying alone would risk harm")
-  tab.click("Save statement")
+  tick_risk(tab, "I washed her twice this week.")
   expect tab.texts(css(".statement .badge, .gaps")) == ["Backs the account"]
   tab.click("Findings")
   expect tab.texts(css("td .badge")) == ["Backed"]
@@ -256,9 +254,7 @@ test "a statement about 2 risky bad days needs its tick, even if the good days a
   expect tab.texts(css(".statement .badge")) == ["Doesn’t mention the risk"]
 
   if each(true, false) {
-    tab.click("Correct “I washed her twice this week.”")
-    tab.click("Says that trying alone would risk harm")
-    tab.click("Save statement")
+    tick_risk(tab, "I washed her twice this week.")
   } else {
     tab.visit("/?step=account&activity=washing")
     tab.click("4 bad days")
@@ -294,10 +290,8 @@ test "a ground that rests on a risk and quotes no document has the plain mark" {
     tells_of_risk: each(false, true),
   })
 
-  expect marks(case) == [mark]
+  expect marks(case) == [plain_mark]
 }
-
-const all_clear = "Nothing is missing, and nothing conflicts."
 
 fn clock_at(moment: Str) -> FakeClock {
   FakeClock { ms: (time.parse(moment) else panic("that isn't a moment")).ms() }

@@ -1,5 +1,5 @@
 import test_tabs { css, open_tab }
-import ../helpers { blank_case, example_at }
+import ../helpers { add_document, add_statement, blank_case, example_at, fill_statement }
 
 with test_tabs
 
@@ -8,15 +8,14 @@ test "a statement from a new document fills a gap in the evidence" {
   expect tab.texts(css(".gaps")) == [
     "No document yet backs the account of “Eating and drinking”, “Taking medicines” and “Using stairs”.",
   ]
-  tab.click("Add a document")
-  tab.type("Title", "Pharmacy note")
-  tab.click("Save document")
-  tab.click("Add a statement from Pharmacy note")
-  tab.type("Exact words", "We ring her to remind her.")
-  tab.type("Activity", "Taking medicines")
-  tab.type("Which days", "On most days")
-  tab.type("Description that it fits", "(c) Needs prompting to take medicines")
-  tab.click("Save statement")
+  add_document(tab, "Pharmacy note")
+  add_statement(
+    tab,
+    "Pharmacy note",
+    "We ring her to remind her.",
+    "Taking medicines",
+    "(c) Needs prompting to take medicines",
+  )
   expect tab.texts(css(".stamp")) == ["E1", "E2", "E3", "E4"]
   expect tab.texts(css(".gaps"))
     == ["No document yet backs the account of “Eating and drinking” and “Using stairs”."]
@@ -53,9 +52,7 @@ test "a statement isn't saved against a document that another tab has removed" {
   tab = example_at("Account")
   tab.click("Add a statement")
   tab.type("Who said it", "E2, Care diary")
-  tab.type("Exact words", "I cooked again.")
-  tab.type("Which days", "On most days")
-  tab.type("Description that it fits", "(e) Cannot cook at all")
+  fill_statement(tab, "I cooked again.", "(e) Cannot cook at all")
 
   other = open_tab("/?step=evidence")
   other.click("Remove Care diary")

@@ -1,5 +1,8 @@
 import test_tabs { BrowserTab, css, open_tab }
-import ../helpers { backing, blank_case, case_at, case_with, example_at, store_case }
+import ../helpers {
+  backing, blank_case, case_at, case_with, example_at, fill_statement, no_conflict, store_case,
+  untold_risk,
+}
 import ../rules/account { Account, Days }
 import ../rules/case { Entry }
 import ../rules/evidence { Statement }
@@ -80,9 +83,7 @@ test "statements that couldn't be checked aren't said to agree" {
   for description in ["(a) Can cook a simple meal unaided", "(e) Cannot cook at all"] {
     tab.click("Add a statement")
     tab.type("Who said it", "The claimant")
-    tab.type("Exact words", description)
-    tab.type("Which days", "On most days")
-    tab.type("Description that it fits", description)
+    fill_statement(tab, description, description)
     tab.click("Save statement")
   }
 
@@ -141,7 +142,7 @@ test "whatever the page rules out stays ruled out once the account is finished" 
   tab = open_tab("/")
   store_case(tab, so_far)
   early = ruled_out(tab)
-  said_to_agree = tab.is_visible("Nothing that’s been entered so far conflicts with anything else.")
+  said_to_agree = tab.is_visible(no_conflict)
 
   store_case(tab, finished)
   in_the_end = ruled_out(tab)
@@ -182,13 +183,11 @@ test "a dispute isn't said only to protect the award while it might yet raise it
 
 test "the assessor on bad days is a contradiction once they count, and is never in the letter" {
   saw_more = "The assessor recorded more than the decision gave"
-  no_conflict = "Nothing that’s been entered so far conflicts with anything else."
   unchecked = "1 statement can’t be checked until more of the account or the decision is entered."
-  untold = "A statement tells of a risk that the account doesn’t"
   weeks: List<(Days?, Bool, List<Text>)> = [
-    (4, false, [saw_more, untold]),
+    (4, false, [saw_more, untold_risk]),
     (2, true, [saw_more]),
-    (3, false, [untold]),
+    (3, false, [untold_risk]),
     (1, true, [no_conflict]),
     (none, true, [unchecked]),
   ]
