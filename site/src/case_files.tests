@@ -134,14 +134,14 @@ test "a file opens if its document has a title and its statement has words" {
   expect tab.texts(css(".letter :is(blockquote > *, .marked)")) == ["“Stops.”", "E1, Note"]
 }
 
-test "a file from before the tick box opens, with no statement ticked" {
+test "a file from before the risk box opens, with no statement telling of a risk" {
   tab = open_file(as_file(case_json("Note", "Stops.")))
   tab.click("Evidence")
   tab.click("Correct “Stops.”")
   expect not tab.is_checked(risk_box)
 }
 
-test "a file from before fallbacks opens, with none ticked" {
+test "a file from before the fallback box opens, with no fallback ticked" {
   tab = open_file(as_file(case_json("Note", "Stops.").replace(`"level":"d"`, `"level":"c"`)))
   tab.click("Routes")
   expect not tab.is_checked("Also argue Walking (c), +6")

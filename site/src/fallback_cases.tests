@@ -32,8 +32,9 @@ fn cannot_cook(statement: Statement = said(:cooking, :d, helped)) -> Case {
   with_diary(case_with([(:cooking, :b, :e), (:washing, :b, :b), (:dressing, :d, :d)]), [statement])
 }
 
-// Washing counts as (e) only because its 2 bad days are risky, and no statement is ticked.
-fn risky_washing() -> Case {
+// Washing counts as (e) only because its 2 bad days are risky. The diary also has entries that fit
+// (d) and (b), and none tells of the risk.
+fn washing_with_milder_entries() -> Case {
   var case = case_with([])
   case.change_entry(:washing, entry => {
     entry.account = Account { bad_days: 2, good_day: :b, bad_day: :e, is_risky: true }
@@ -73,7 +74,7 @@ test "there's no fallback at the decision's description, or without a document" 
 }
 
 test "only the evidence that fits the fallback is labelled as backing it" {
-  tab = case_at("Findings", risky_washing())
+  tab = case_at("Findings", washing_with_milder_entries())
   expect backing(tab) == ["Backs only (b)"]
   expect labels(tab) == ["Doesn’t mention the risk", "Contradiction", "Backs a fallback"]
   tick_risk(tab, "I helped her in.")
@@ -345,7 +346,7 @@ test "a ticked fallback follows the evidence as it changes, goes and comes back"
 }
 
 test "a ground that lacks evidence of a risk keeps its quote and its mark before its fallback" {
-  tab = case_at("Routes", risky_washing())
+  tab = case_at("Routes", washing_with_milder_entries())
   argue(tab, "Washing (b), +2")
   ground: List<Text> = ["“I washed her.”", "E1, Diary", risk_mark]
   listed: List<Text> = ["E1, Diary", "E1", diary_cited]

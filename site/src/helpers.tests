@@ -4,6 +4,7 @@ import test_tabs { BrowserTab, css, open_tab }
 import time
 import ./rules/account { Account }
 import ./rules/case { Case, Entry }
+import ./rules/evidence { Document, Statement }
 import ./rules/scheme { Activity, Level }
 
 pub const plain_mark = "No supporting evidence. This ground rests on my own account alone."
@@ -142,6 +143,27 @@ pub fn case_with(findings: [(Activity, Level, Level)]) -> Case {
   for (activity, awarded, told) in Activity.all.map(it => (it, Level.a, Level.a)) + findings {
     case.entries[activity] = Entry { awarded, account: Account { bad_days: 0, good_day: told } }
   }
+
+  case
+}
+
+// Washing counts as (e) only because its 2 bad days are risky, and the diary doesn't mention harm.
+pub fn risky_washing() -> Case {
+  var case = case_with([(:cooking, :b, :b)])
+  case.entries[:washing] = Entry {
+    awarded: :b,
+    account: Account { bad_days: 2, good_day: :b, bad_day: :e, is_risky: true },
+  }
+
+  case.evidence.put_document(Document { id: 1, title: "Diary" })
+  case.evidence.put_statement(Statement {
+    id: 1,
+    activity: :washing,
+    source: :document(1),
+    words: "I washed her twice this week.",
+    level: :e,
+    when: :bad_days,
+  })
 
   case
 }

@@ -152,7 +152,7 @@ test "a document that isn't cited keeps its number, unless it's kept back too" {
   expect reminders(tab) == ["You’ve kept back 2 documents"]
 }
 
-test "the box is saved with its document, outlasts a correction, and removal still asks" {
+test "the keep-back box is saved with its document, outlasts a correction, and removal still asks" {
   tab = case_at("Evidence", report_and_diary())
   tab.click("Correct {report}")
   tab.click(keep_back_box)
@@ -276,10 +276,10 @@ test "the example has nothing kept back, and a new document's box starts unticke
   expect not tab.is_checked(keep_back_box)
 }
 
-const file_from_before_the_box = `{"appeal_case":{"claimant":"Ivo Marsh","reference":"R-7","decided_on":"2027-02-20","entries":[["walking",{"awarded":"a","account":{"bad_days":7,"bad_day":"d","is_risky":false},"is_left_out":false,"is_fallback_ticked":false}],["stairs",{"awarded":"a"}],["journeys",{"awarded":"a"}]],"evidence":{"documents":[{"id":1,"title":"Note","author":"Dr Amis"}],"statements":[{"id":1,"activity":"walking","source":{"document":1},"words":"Stops.","page":"2","level":"d","when":"most_days","tells_of_risk":false}]},"is_example":false}}`
+const file_from_before_keep_back_box = `{"appeal_case":{"claimant":"Ivo Marsh","reference":"R-7","decided_on":"2027-02-20","entries":[["walking",{"awarded":"a","account":{"bad_days":7,"bad_day":"d","is_risky":false},"is_left_out":false,"is_fallback_ticked":false}],["stairs",{"awarded":"a"}],["journeys",{"awarded":"a"}]],"evidence":{"documents":[{"id":1,"title":"Note","author":"Dr Amis"}],"statements":[{"id":1,"activity":"walking","source":{"document":1},"words":"Stops.","page":"2","level":"d","when":"most_days","tells_of_risk":false}]},"is_example":false}}`
 
-test "a file from before the box opens with nothing kept back, and gives the letter that it did" {
-  tab = open_file(file_from_before_the_box)
+test "a file from before the keep-back box has nothing kept back, and gives the letter that it did" {
+  tab = open_file(file_from_before_keep_back_box)
   expect cards(tab) == ["E1", "Note"]
   expect downloaded_letter(tab)
       .lines()

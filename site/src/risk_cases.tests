@@ -1,11 +1,105 @@
-// Follows the contradictions that turn on a risk of harm through every screen that they touch.
+// Follows a risk of harm through every screen: the evidence that it needs, and its contradictions.
 import test_tabs { BrowserTab, css }
-import ./helpers { all_clear, case_at, case_with, read, reminders, untold_risk }
+import ./helpers {
+  all_clear, backing, case_at, case_with, downloaded_letter, labels, plain_mark, read, reminders,
+  risk_mark, risky_washing, tick_risk, untold_risk,
+}
 import ./rules/account { Account, Days }
 import ./rules/case { Case }
-import ./rules/evidence { Document, Statement }
+import ./rules/evidence { Document, Statement, When }
 
 with test_tabs
+
+test "a ground that rests on a risk isn't backed by a document that doesn't speak of harm" {
+  tab = case_at("Findings", risky_washing())
+  expect backing(tab) == ["No evidence"]
+  tab.click("Routes")
+  expect tab.texts(css("[data-rate=lower] small")) == ["10 points · 1 without evidence"]
+  expect tab.texts(css(".large .unsupported")) == ["+6"]
+  tab.click("Evidence")
+  expect tab.texts(css(".gaps")) == ["No document yet backs the account of “Washing”."]
+  expect reminders(tab) == ["No evidence supports ground 1"]
+  expect downloaded_letter(tab).lines().filter(line => line.starts_with("[")) == ["[{risk_mark}]"]
+  tab.set_printing(each(false, true))
+  expect tab.texts(css(".letter :is(blockquote > *, .marked)"))
+    == ["“I washed her twice this week.”", "E1, Diary", risk_mark]
+  expect tab.is_visible("Diary. Cited in ground 1.")
+}
+
+test "ticking the statement backs the ground, and takes the mark away" {
+  tab = case_at("Evidence", risky_washing())
+  expect labels(tab) == ["Doesn’t mention the risk"]
+  tick_risk(tab, "I washed her twice this week.")
+  expect tab.texts(css(".statement .badge, .gaps")) == ["Backs the account"]
+  expect backing(tab) == ["Backed"]
+  tab.click("Routes")
+  expect tab.texts(css("[data-rate=lower] small")) == ["10 points · fully backed"]
+  tab.click("Appeal")
+  expect tab.texts(css(".letter :is(cite, .marked)")) == ["E1, Diary"]
+}
+
+fn marks(case: Case) -> List<Text> { case_at("Appeal", case).texts(css(".marked")) }
+
+test "a statement needs no tick if there are 4 bad days, or it goes beyond the bad days" {
+  var case = risky_washing()
+  diary = copy case.evidence.statements[0]
+  case.change_entry(:washing, entry => entry.account.bad_days = 4)
+  expect marks(case) == []
+
+  case = risky_washing()
+  case.evidence.put_statement(Statement { ..diary, when: each(When.most_days, When.good_days) })
+  expect marks(case) == []
+}
+
+test "a statement about 2 risky bad days needs its tick, even if the good days are as hard" {
+  var case = risky_washing()
+  case.change_entry(:washing, entry => (entry.account.good_day, entry.account.bad_day) = (:d, :d))
+  case.evidence.put_statement(Statement { ..case.evidence.statements[0], level: :d })
+  tab = case_at("Findings", case)
+  expect backing(tab) == ["No evidence"]
+  tab.click("Appeal")
+  expect tab.texts(css(".letter :is(blockquote > *, .marked)"))
+    == ["“I washed her twice this week.”", "E1, Diary", risk_mark]
+  expect labels(tab) == ["Doesn’t mention the risk"]
+
+  if each(true, false) {
+    tick_risk(tab, "I washed her twice this week.")
+  } else {
+    tab.visit("/?step=account&activity=washing")
+    tab.click("4 bad days")
+  }
+
+  expect backing(tab) == ["Backed"]
+  tab.click("Appeal")
+  expect tab.texts(css(".letter :is(cite, .marked)")) == ["E1, Diary"]
+}
+
+test "a tick counts only on a document's statement that fits the ground" {
+  var case = risky_washing()
+  ticked = Statement { ..case.evidence.statements[0], id: 2, tells_of_risk: true }
+  case.evidence.put_statement(
+    each(
+      Statement { ..ticked, source: :claimant },
+      Statement { ..ticked, source: :assessor },
+      Statement { ..ticked, level: :d },
+      Statement { ..ticked, activity: :dressing },
+      Statement { ..ticked, words: " " },
+    )
+  )
+
+  expect marks(case) == [risk_mark]
+}
+
+test "a ground that rests on a risk and quotes no document has the plain mark" {
+  var case = risky_washing()
+  case.evidence.put_statement(Statement {
+    ..case.evidence.statements[0],
+    source: :claimant,
+    tells_of_risk: each(false, true),
+  })
+
+  expect marks(case) == [plain_mark]
+}
 
 const gp_letter = Document { id: 1, title: "GP letter" }
 

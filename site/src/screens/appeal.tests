@@ -3,12 +3,12 @@ import json
 import test_tabs { BrowserTab, css, open_blank_tab, open_tab, wait }
 import time
 import ../helpers {
-  all_clear, blank_case, case_at, case_with, example_at, plain_mark, reminders, risk_mark,
-  store_case, store_json, tick_risk,
+  all_clear, blank_case, case_at, case_with, example_at, plain_mark, reminders, risky_washing,
+  store_case, store_json,
 }
 import ../rules/account { Account }
 import ../rules/case { Case, Entry }
-import ../rules/evidence { Document, Statement, When }
+import ../rules/evidence { Document, Statement }
 import ../rules/scheme { Activity }
 
 with test_tabs
@@ -173,124 +173,6 @@ test "a name that can't be seen is shown as not given, and pointed out" {
   tab.click("Appeal")
   expect tab.texts(css(".letter .detail span"))[0] == "[not given]"
   expect tab.is_visible("The name, reference or date is missing")
-}
-
-// Washing counts as (e) only because its 2 bad days are risky, and the diary doesn't mention harm.
-fn risky_washing() -> Case {
-  var case = case_with([(:cooking, :b, :b)])
-  case.entries[:washing] = Entry {
-    awarded: :b,
-    account: Account { bad_days: 2, good_day: :b, bad_day: :e, is_risky: true },
-  }
-
-  case.evidence.put_document(Document { id: 1, title: "Diary" })
-  case.evidence.put_statement(Statement {
-    id: 1,
-    activity: :washing,
-    source: :document(1),
-    words: "I washed her twice this week.",
-    level: :e,
-    when: :bad_days,
-  })
-
-  case
-}
-
-test "a ground that rests on a risk isn't backed by a document that doesn't speak of harm" {
-  tab = case_at("Findings", risky_washing())
-  expect tab.texts(css("td .badge")) == ["No evidence"]
-  tab.click("Routes")
-  expect tab.texts(css("[data-rate=lower] small")) == ["10 points · 1 without evidence"]
-  expect tab.texts(css(".large .unsupported")) == ["+6"]
-  tab.click("Evidence")
-  expect tab.texts(css(".gaps")) == ["No document yet backs the account of “Washing”."]
-  tab.click("Appeal")
-  expect reminders(tab) == ["No evidence supports ground 1"]
-  tab.click("Download")
-  expect tab.downloads()[0].text().lines().filter(line => line.starts_with("["))
-    == ["[{risk_mark}]"]
-  tab.set_printing(each(false, true))
-  expect tab.texts(css(".letter :is(blockquote > *, .marked)"))
-    == ["“I washed her twice this week.”", "E1, Diary", risk_mark]
-  expect tab.is_visible("Diary. Cited in ground 1.")
-}
-
-test "ticking the statement backs the ground, and takes the mark away" {
-  tab = case_at("Evidence", risky_washing())
-  expect tab.texts(css(".statement .badge")) == ["Doesn’t mention the risk"]
-  tick_risk(tab, "I washed her twice this week.")
-  expect tab.texts(css(".statement .badge, .gaps")) == ["Backs the account"]
-  tab.click("Findings")
-  expect tab.texts(css("td .badge")) == ["Backed"]
-  tab.click("Routes")
-  expect tab.texts(css("[data-rate=lower] small")) == ["10 points · fully backed"]
-  tab.click("Appeal")
-  expect tab.texts(css(".letter :is(cite, .marked)")) == ["E1, Diary"]
-}
-
-fn marks(case: Case) -> List<Text> { case_at("Appeal", case).texts(css(".marked")) }
-
-test "a statement needs no tick if there are 4 bad days, or it goes beyond the bad days" {
-  var case = risky_washing()
-  diary = copy case.evidence.statements[0]
-  case.change_entry(:washing, entry => entry.account.bad_days = 4)
-  expect marks(case) == []
-
-  case = risky_washing()
-  case.evidence.put_statement(Statement { ..diary, when: each(When.most_days, When.good_days) })
-  expect marks(case) == []
-}
-
-test "a statement about 2 risky bad days needs its tick, even if the good days are as hard" {
-  var case = risky_washing()
-  case.change_entry(:washing, entry => (entry.account.good_day, entry.account.bad_day) = (:d, :d))
-  case.evidence.put_statement(Statement { ..case.evidence.statements[0], level: :d })
-  tab = case_at("Findings", case)
-  expect tab.texts(css("td .badge")) == ["No evidence"]
-  tab.click("Appeal")
-  expect tab.texts(css(".letter :is(blockquote > *, .marked)"))
-    == ["“I washed her twice this week.”", "E1, Diary", risk_mark]
-  tab.click("Evidence")
-  expect tab.texts(css(".statement .badge")) == ["Doesn’t mention the risk"]
-
-  if each(true, false) {
-    tick_risk(tab, "I washed her twice this week.")
-  } else {
-    tab.visit("/?step=account&activity=washing")
-    tab.click("4 bad days")
-  }
-
-  tab.click("Findings")
-  expect tab.texts(css("td .badge")) == ["Backed"]
-  tab.click("Appeal")
-  expect tab.texts(css(".letter :is(cite, .marked)")) == ["E1, Diary"]
-}
-
-test "a tick counts only on a document's statement that fits the ground" {
-  var case = risky_washing()
-  ticked = Statement { ..case.evidence.statements[0], id: 2, tells_of_risk: true }
-  case.evidence.put_statement(
-    each(
-      Statement { ..ticked, source: :claimant },
-      Statement { ..ticked, source: :assessor },
-      Statement { ..ticked, level: :d },
-      Statement { ..ticked, activity: :dressing },
-      Statement { ..ticked, words: " " },
-    )
-  )
-
-  expect marks(case) == [risk_mark]
-}
-
-test "a ground that rests on a risk and quotes no document has the plain mark" {
-  var case = risky_washing()
-  case.evidence.put_statement(Statement {
-    ..case.evidence.statements[0],
-    source: :claimant,
-    tells_of_risk: each(false, true),
-  })
-
-  expect marks(case) == [plain_mark]
 }
 
 fn clock_at(moment: Str) -> FakeClock {
