@@ -1,7 +1,7 @@
 // Follows a case that an earlier release left in the browser. test/crash.mjs adds crashes.
 import json
 import test_tabs { BrowserTab, TabStorageArea, css, open_blank_tab, open_tab }
-import ./helpers { case_at, close_case, read, stored_text }
+import ./helpers { case_at, close_case, downloaded_letter, read, saved_copy, stored_text }
 import ./rules/case { Case }
 import ./rules/evidence { Document }
 import ./rules/example { example_case }
@@ -95,4 +95,18 @@ test "another case that an earlier release has since saved opens once this one i
   close_case(tab)
   expect [tab, other].map(it => it.value("Claimant’s name")) == ["Ivo Marsh", "Ivo Marsh"]
   expect not stores_rosa(tab)
+}
+
+// The release at commit 1ea5852 wrote these in Chromium. They're the example, with "Care diary"
+// kept back and the fallback for the stairs ticked.
+const stored_then: Str = embed "golden/stored.json"
+const copy_then: Str = embed "golden/appeal-case.json"
+const letter_then: Str = embed "golden/grounds-of-appeal.txt"
+
+test "a case that an earlier release stored gives the same copy and download, byte for byte" {
+  tab = open_tab("/")
+  tab.store(:unsent, "appeal", stored_then)
+  tab.reload()
+  expect saved_copy(tab) == copy_then
+  expect downloaded_letter(tab) == letter_then
 }

@@ -3,7 +3,7 @@ import test_tabs { BrowserTab, css, open_tab }
 import ./helpers {
   add_document, add_statement, backing, case_at, case_with, correct_description, downloaded_letter,
   example_at, go, labels, mark_for_e, open_file, plain_mark, read, reminders, risk_mark, saved_copy,
-  tick_risk,
+  tick_risk, toggle_kept_back,
 }
 import ./rules/account { Account }
 import ./rules/case { Case }
@@ -267,6 +267,20 @@ test "each part's reminder names the rate that all of its fallbacks would reach"
     == [could_secure, "Fallbacks could secure the higher rate for Getting around"]
 }
 
+test "the reminder counts the points at risk as kept, and the route's note doesn't" {
+  case = case_with([(:walking, :b, :b), (:stairs, :a, :e), (:journeys, :b, :a)])
+  tab = case_at("Appeal", with_diary(case, [said(:stairs, :d, "I help her upstairs.")]))
+  reminder = "Fallbacks could secure the lower rate for Getting around"
+  expect reminders(tab).has(reminder)
+  argue(tab, "Using stairs (d), +4")
+  expect not reminders(tab).has(reminder)
+  expect read(tab, "Routes", ".at-worst, .on-documents p") == [
+    "If the 2 points at risk are lost as well: 9 points, the lower rate.",
+    "On the documents alone: 9 points, the lower rate. Without the points at risk: 7 points, no award.",
+  ]
+  expect route_notes(tab) == ["11 points · 1 without evidence"]
+}
+
 // The quotes, marks, fallbacks and enclosures of the letter, in order.
 fn argued(tab: BrowserTab) -> List<Text> {
   texts = read(
@@ -343,6 +357,22 @@ test "a ticked fallback follows the evidence as it changes, goes and comes back"
   tab.click("Remove")
   expect on_documents(tab) == offered and tab.is_checked(offered[1])
   expect argued(tab) == from_diary
+}
+
+test "keeping a document back moves a ticked fallback to a milder one, without asking" {
+  var case = case_with([(:cooking, :b, :e)])
+  case.evidence.put_document(Document { id: 2, title: "Clinic letter" })
+  tab = case_at("Routes", with_diary(case, [
+    Statement { ..said(:cooking, :d, "Weak grip."), source: :document(2) },
+    said(:cooking, :c, "I remind her."),
+  ]))
+  tab.click(cooking_box)
+  toggle_kept_back(tab, "Clinic letter")
+  expect backing(tab) == ["Backs only (c)"]
+  milder_box = "Also argue Cooking (c), +1"
+  expect on_documents(tab) == ["On the documents alone: 3 points, no award.", milder_box]
+  expect tab.is_checked(milder_box)
+  expect argued(tab) == [mark_for_e, at_least_c, "“I remind her.”", "E1, Diary", "E1", diary_cited]
 }
 
 test "a ground that lacks evidence of a risk keeps its quote and its mark before its fallback" {

@@ -302,3 +302,13 @@ test "a file from before the keep-back box has nothing kept back, and gives the 
       "Signed: ____________________    Date: ____________",
     ]
 }
+
+test "a tick that's misspelt or null in a file is read as unticked" {
+  (field, stamp) = each(
+    (`"is_kept_back":true`, "Kept back"),
+    (`"is_kept_bak":true`, "E1"),
+    (`"is_kept_back":null`, "E1"),
+  )
+  tab = open_file(file_from_before_keep_back_box.replace(`"author":"Dr Amis"`, field))
+  expect cards(tab) == [stamp, "Note"]
+}

@@ -1,8 +1,8 @@
 // Follows a risk of harm through every screen: the evidence that it needs, and its contradictions.
 import test_tabs { BrowserTab, css }
 import ./helpers {
-  all_clear, backing, case_at, case_with, downloaded_letter, labels, plain_mark, read, reminders,
-  risk_mark, risky_washing, tick_risk, untold_risk,
+  all_clear, backing, case_at, case_with, downloaded_letter, labels, no_conflict, plain_mark, read,
+  reminders, risk_mark, risky_washing, tick_risk, untold_risk,
 }
 import ./rules/account { Account, Days }
 import ./rules/case { Case }
@@ -187,6 +187,15 @@ test "the risk is a contradiction from one bad day" {
   ]
   (bad_days, expected) = each(weeks)
   expect contradictions(case_at("Findings", unticked_risk(bad_days: bad_days))) == expected
+}
+
+test "a risk isn't counted as unchecked while the number of bad days is missing" {
+  var case = case_with([(:washing, :b, :b)])
+  case.change_entry(:washing, entry => entry.account = Account { good_day: :b, bad_day: :e })
+  case.evidence.put_statement(Statement { ..never_alone, source: :claimant })
+  tab = case_at("Findings", case)
+  expect tab.texts(css("main > :is(h2, p)")) == ["No contradictions", no_conflict]
+  expect reminders(tab) == ["The account of 1 activity is unfinished"]
 }
 
 test "it's one whoever told of it, even the assessor or a document that's kept back" {

@@ -33,6 +33,20 @@ test "a half-filled statement isn't saved, and keeps what was typed" {
   expect tab.texts(css("blockquote")) == ["“I burn myself.”"]
 }
 
+test "an adviser's note is said to stay out of the appeal, and needs its activity and its days" {
+  tab = example_at("Evidence")
+  tab.click("Add a statement from Your own notes")
+  expect tab.is_visible(
+    "The claimant didn’t supply this, so it’s checked for contradictions but never goes in the appeal."
+  )
+  tab.type("Exact words", "Came in a taxi.")
+  tab.click("Save statement")
+  expect tab.is_visible("Choose the activity.")
+  tab.type("Activity", "Walking")
+  tab.click("Save statement")
+  expect tab.is_visible("Choose which days it’s about.")
+}
+
 test "a correction takes the statement's place, unless it's cancelled" {
   tab = example_at("Account")
   tab.click("Correct {own_words}")

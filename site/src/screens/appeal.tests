@@ -260,3 +260,21 @@ test "what an appeal could lose comes after the date and before the rest, and is
   tab.click("Appealing could lose £30 a week for Getting around")
   expect tab.texts(css("h1")) == ["Routes to a higher award"]
 }
+
+test "there's no reminder of a document from the future, or of an appeal that changes nothing" {
+  var case = case_with([(:cooking, :a, :b)])
+  case.evidence.put_document(Document { id: 1, title: "GP letter", date: time.Date.of(2062, 6, 3) })
+  case.evidence.put_statement(Statement {
+    id: 1,
+    activity: :cooking,
+    source: :document(1),
+    words: "Uses a stool.",
+    level: :b,
+    when: :most_days,
+  })
+
+  tab = case_at("Appeal", case)
+  expect tab.has_text(css(".letter"), "I should have 2 points, which would not change the award.")
+  expect tab.is_visible("GP letter, 3 June 2062. Cited in ground 1.")
+  expect checks(tab) == [all_clear]
+}

@@ -96,3 +96,13 @@ test "Back doesn't throw away a statement that's being typed" {
   tab.back()
   expect tab.is_visible("Save statement") and tab.value("Exact words") == "I cooked again."
 }
+
+test "the question before a removal doesn't follow another tab's changes" {
+  tab = example_at("Evidence")
+  tab.click("Remove Care diary")
+  other = open_tab("/?step=evidence")
+  add_statement(other, "Care diary", "I cooked again.", "Cooking", "(e) Cannot cook at all")
+  expect tab.is_visible("Its 1 statement will go too.")
+  tab.click("Remove")
+  expect other.count(css("blockquote")) == 11
+}

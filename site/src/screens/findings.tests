@@ -214,3 +214,32 @@ test "the assessor on bad days is a contradiction once they count, and is never 
   tab.click("Appeal")
   expect without_assessor.size == 1 and tab.texts(css(".letter")) == without_assessor
 }
+
+test "an activity's contradictions go from its statements, to its like activity, to its points" {
+  var case = case_with([(:walking, :e, :d)])
+  note = Statement {
+    id: 1,
+    activity: :walking,
+    source: :adviser,
+    words: "Came in a wheelchair.",
+    level: :e,
+    when: :most_days,
+  }
+
+  case.evidence.put_statement(note)
+  case.evidence.put_statement(Statement {
+    ..note,
+    id: 2,
+    source: :claimant,
+    words: "I get to the shop.",
+    level: :c,
+  })
+
+  expect case_at("Findings", case).texts(css("h2, .flags .muted")) == [
+    "4 contradictions",
+    "Ask whether the claimant is playing it down.",
+    "Ask whether things have changed, or whether it was about a different day.",
+    "Ask how the claimant manages “Using stairs”.",
+    "Warn the claimant, and prefer a route with points to spare.",
+  ]
+}

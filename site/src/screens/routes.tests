@@ -1,5 +1,5 @@
 import test_tabs { BrowserTab, css }
-import ../helpers { blank_case, case_at, case_with, example_at, reminders }
+import ../helpers { blank_case, case_at, case_with, example_at, read, reminders }
 
 with test_tabs
 
@@ -219,4 +219,14 @@ test "the warning waits for all of a part's points, but not for the rest of its 
   case.change_entry(:stairs, entry => entry.awarded = none)
   other = case_at("Routes", case)
   expect losses(other) == [] and loss_reminders(other) == []
+}
+
+test "the points at risk are taken as all kept or all lost, on every screen" {
+  tab = case_at("Findings", case_with([(:walking, :c, :a), (:stairs, :a, :c), (:journeys, :c, :a)]))
+  expect tab.texts(css(".effect"))[7..] == ["At risk", "Can’t raise the award", "At risk"]
+  expect read(tab, "Routes", ".at-worst, .on-documents p") == [
+    "If the 11 points at risk are lost as well: 2 points, no award.",
+    "On the documents alone: 11 points, the lower rate. Without the points at risk: 0 points, no award.",
+  ]
+  expect reminders(tab)[0] == mobility_loss
 }
