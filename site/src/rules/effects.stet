@@ -108,41 +108,42 @@ spec fn tips(case: Case, activity: Activity, won: ActivitySet, partly: ActivityS
 
   part = activity.part
   any rate: Rate {
-    any is_strict in [false, true] {
-      rescored(case, part, won, partly, is_strict) >= part.threshold(rate)
-        and rescored(case, part, won.without(activity), partly, is_strict) < part.threshold(rate)
+    any is_at_worst in [false, true] {
+      rescored_with_fallbacks(case, part, won, partly, is_at_worst) >= part.threshold(rate)
+        and rescored_with_fallbacks(case, part, won.without(activity), partly, is_at_worst)
+          < part.threshold(rate)
     }
   }
 }
 
 // How a tribunal would score the part afresh, if it accepted the disputes over `won`, and just the
-// fallbacks of any others over `partly`. A strict one also takes away every point that's at risk.
-spec fn rescored(
+// fallbacks of any others over `partly`. At worst, it also takes away every point that's at risk.
+spec fn rescored_with_fallbacks(
   case: Case,
   part: Part,
   won: ActivitySet,
   partly: ActivitySet,
-  is_strict: Bool,
+  is_at_worst: Bool,
 ) -> Int {
   opaque
 
   Activity.all.sum(activity => {
-    level = level_after(case, activity, won, partly, is_strict)
+    level = level_with_fallbacks(case, activity, won, partly, is_at_worst)
     if activity.part == part { activity.points(level) } else { 0 }
   })
 }
 
-spec fn level_after(
+spec fn level_with_fallbacks(
   case: Case,
   activity: Activity,
   won: ActivitySet,
   partly: ActivitySet,
-  is_strict: Bool,
+  is_at_worst: Bool,
 ) -> Level {
   awarded = case.entry(activity).awarded else return :a
   counted = case.entry(activity).account.counted() else return awarded
   if Int(counted) <= Int(awarded) {
-    return if is_strict { counted } else { awarded }
+    return if is_at_worst { counted } else { awarded }
   }
 
   if won.has(activity) { return counted }
@@ -167,16 +168,17 @@ spec fn fallback_gain_in(
 // Fallbacks add their gains to the disputes that are won, whether or not the points at risk go.
 proof fn adding_up(case: Case, part: Part, won: ActivitySet, partly: ActivitySet) {
   spec added = fallback_gains(case, part, won, partly)
-  claim rescored(case, part, won, partly, false) == scoring.rescored(case, part, won) + added
-  claim rescored(case, part, won, partly, true)
+  claim rescored_with_fallbacks(case, part, won, partly, false)
+    == scoring.rescored(case, part, won) + added
+  claim rescored_with_fallbacks(case, part, won, partly, true)
     == scoring.rescored_at_worst(case, part, won) + added
 
   prove every activity: Activity {
     if activity.part == part {
       lesser = fallback_gain_in(case, part, won, partly, activity)
-      activity.points(level_after(case, activity, won, partly, false))
+      activity.points(level_with_fallbacks(case, activity, won, partly, false))
           == activity.points(scoring.level_after(case, activity, won)) + lesser
-        and activity.points(level_after(case, activity, won, partly, true))
+        and activity.points(level_with_fallbacks(case, activity, won, partly, true))
           == activity.points(scoring.level_at_worst(case, activity, won)) + lesser
     }
   }

@@ -44,12 +44,14 @@ fn plain_effect(part: Part, findings: [Finding], at: Int) -> Effect {
     (:could_matter, false, true),
     (:could_matter, true, true),
   ]
-  for (label, is_strict, has_fallbacks) in hearings {
+  for (label, is_at_worst, has_fallbacks) in hearings {
     var totals: List<Int> = [0]
     for i, other in part.activities() {
       if i == at { continue }
       Finding { awarded, told, documented } = findings[i]
-      var levels: List<Level> = [if is_strict and awarded.is_above(told) { told } else { awarded }]
+      var levels: List<Level> = [
+        if is_at_worst and awarded.is_above(told) { told } else { awarded },
+      ]
       if told.is_above(awarded) { levels.push(told) }
       if has_fallbacks and Int(awarded) < Int(documented) < Int(told) { levels.push(documented) }
       totals = totals.flat_map(total => levels.map(level => total + other.points(level)))

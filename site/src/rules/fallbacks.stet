@@ -96,8 +96,8 @@ fn points_on_documents(case: Case, activity: Activity, falls_back: Bool) -> Poin
 }
 
 // The total with the fallbacks that are ticked, if every point that's at risk is lost as well.
-pub fn total_at_worst(case: Case, part: Part, argued: ActivitySet) -> Int {
-  claim result == rescored_at_worst(case, part, argued)
+pub fn total_on_documents_at_worst(case: Case, part: Part, argued: ActivitySet) -> Int {
+  claim result == rescored_on_documents_at_worst(case, part, argued)
   claim result <= scoring.rescored_at_worst(case, part, argued)
 
   proof losing(case, part, argued)
@@ -153,16 +153,21 @@ pub spec fn level_on_documents(
   if falling_back.has(activity) { fallback_for(case, activity) else awarded } else { awarded }
 }
 
-// The same, if the tribunal also lowers every finding that the account doesn't bear out.
-pub spec fn rescored_at_worst(case: Case, part: Part, argued: ActivitySet) -> Int {
+// The same with the fallbacks that are ticked, if the tribunal also lowers every finding that the
+// account doesn't bear out.
+pub spec fn rescored_on_documents_at_worst(case: Case, part: Part, argued: ActivitySet) -> Int {
   opaque
 
   Activity.all.sum(activity => {
-    if activity.part == part { activity.points(level_at_worst(case, activity, argued)) } else { 0 }
+    if activity.part == part {
+      activity.points(level_on_documents_at_worst(case, activity, argued))
+    } else {
+      0
+    }
   })
 }
 
-spec fn level_at_worst(case: Case, activity: Activity, argued: ActivitySet) -> Level {
+spec fn level_on_documents_at_worst(case: Case, activity: Activity, argued: ActivitySet) -> Level {
   level = level_on_documents(case, activity, argued, ticked(case))
   counted = case.entry(activity).account.counted() else return level
   if Int(counted) < Int(level) { counted } else { level }
@@ -170,13 +175,13 @@ spec fn level_at_worst(case: Case, activity: Activity, argued: ActivitySet) -> L
 
 // The points at risk are in findings that nobody disputes, so they're the same on the documents.
 proof fn losing(case: Case, part: Part, argued: ActivitySet) {
-  claim rescored_at_worst(case, part, argued)
+  claim rescored_on_documents_at_worst(case, part, argued)
     == rescored_on_documents(case, part, argued, ticked(case)) - Activity.all.sum(activity => {
       if activity.part == part { scoring.at_risk(case, activity) } else { 0 }
     })
 
   prove every activity: Activity {
-    activity.points(level_at_worst(case, activity, argued))
+    activity.points(level_on_documents_at_worst(case, activity, argued))
       == activity.points(level_on_documents(case, activity, argued, ticked(case)))
         - scoring.at_risk(case, activity)
   }

@@ -143,13 +143,13 @@ pub fn is_enough_on_fallbacks(case: Case, part: Part, rate: Rate, route: Activit
   claim result
     == ((any activity: Activity {
       route.has(activity) and not support.is_supported(case, activity)
-    }) and fallbacks.rescored_at_worst(case, part, route) >= part.threshold(rate))
+    }) and fallbacks.rescored_on_documents_at_worst(case, part, route) >= part.threshold(rate))
 
   // No route is called both enough on its fallbacks, and short without the points at risk.
   claim if result { survives_losses(case, part, rate, route) }
 
   support.count_unsupported(case, route) > 0
-    and fallbacks.total_at_worst(case, part, route) >= part.threshold(rate)
+    and fallbacks.total_on_documents_at_worst(case, part, route) >= part.threshold(rate)
 }
 
 // Whether winning or losing this dispute could make the difference to some rate.

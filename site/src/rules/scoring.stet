@@ -1,4 +1,5 @@
-// Compares the decision with the claimant's account, and adds up the points.
+// Compares the decision with the claimant's account, and adds up the points. Here and in the other
+// rules, "at worst" means that every point that's at risk is lost.
 import ./activity_set { ActivitySet, no_activities }
 import ./case { Case }
 import ./scheme { Activity, Level, Part, Points, weekly_pay }

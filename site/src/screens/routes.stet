@@ -137,7 +137,7 @@ fn what_documents_reach(case: Case, part: Part) -> Text {
   reached = "On the documents alone: {points(total)}, {the_rate(part.rate_for(total))}."
   if scoring.total_at_risk(case, part) == 0 { return reached }
 
-  left = fallbacks.total_at_worst(case, part, chosen)
+  left = fallbacks.total_on_documents_at_worst(case, part, chosen)
   "{reached} Without the points at risk: {points(left)}, {the_rate(part.rate_for(left))}."
 }
 
