@@ -1,4 +1,5 @@
 import ../rules/case { Case }
+import ../rules/fallbacks
 import ../rules/scheme { Activity, Level }
 import ../rules/scoring
 import ./activity_icon { ActivityIcon }
@@ -19,7 +20,7 @@ pub view DisputeBox(case: Case, activity: Activity, on.tick: Bool) {
 
 // A checkbox that also argues a dispute's fallback.
 pub view FallbackBox(case: Case, activity: Activity, level: Level, on.tick: Bool) {
-  gain = activity.points(level) - scoring.awarded_points(case, activity)
+  gain = fallbacks.gain_at(case, activity, level)
 
   <label class="fallback">
     <input

@@ -1,4 +1,4 @@
-// Says what each finding could do to the award.
+// Says what each finding could do to the award, and so whether a dispute could tip a rate.
 import ./activity_set { ActivitySet, every_set }
 import ./case { Case }
 import ./fallbacks
@@ -27,10 +27,44 @@ pub fn effect(case: Case, activity: Activity) -> Effect {
   if scoring.at_risk(case, activity) > 0 { return :at_risk }
   if scoring.gain(case, activity) == 0 { return :agreed }
   if not scoring.is_scored(case, activity.part) { return :disputed }
-  if routes.could_raise_award(case, activity) { return :could_raise }
+  if could_raise_award(case, activity) { return :could_raise }
   if not scoring.unsettled(case, activity.part).is_empty() { return :disputed }
-  if routes.could_protect_award(case, activity) { return :could_protect }
+  if could_protect_award(case, activity) { return :could_protect }
   if could_matter(case, activity) { :could_matter } else { :cannot_raise }
+}
+
+// Whether winning or losing this dispute could make the difference to some rate.
+fn could_raise_award(case: Case, activity: Activity) -> Bool {
+  claim result == any rate: Rate {
+    routes.is_open(case, activity.part, rate) and any set: ActivitySet {
+      set.has(activity) and routes.is_smallest(case, activity.part, rate, set)
+    }
+  }
+
+  Rate.all.any(
+    rate => routes.routes_to(case, activity.part, rate).any(route => route.has(activity))
+  )
+}
+
+// Whether it could make the difference to some rate, once every point that's at risk was lost.
+fn could_protect_award(case: Case, activity: Activity) -> Bool {
+  spec part = activity.part
+  claim result
+    == (scoring.is_scored(case, part) and any rate: Rate {
+      any won: ActivitySet {
+        won.is_within(scoring.disputed(case, part))
+          and scoring.rescored_at_worst(case, part, won) >= part.threshold(rate)
+          and scoring.rescored_at_worst(case, part, won.without(activity)) < part.threshold(rate)
+      }
+    })
+
+  disputed = scoring.disputed(case, activity.part)
+  scoring.is_scored(case, activity.part) and every_set().any(won => {
+    won.is_within(disputed) and Rate.all.any(rate => {
+      routes.survives_losses(case, activity.part, rate, won)
+        and not routes.survives_losses(case, activity.part, rate, won.without(activity))
+    })
+  })
 }
 
 // Tries every way that the part's other disputes could win, lose or win only their fallbacks.
@@ -42,7 +76,7 @@ fn could_matter(case: Case, activity: Activity) -> Bool {
   prove every set: ActivitySet { sets.has(set) == set.is_within(disputed) }
 
   // Finding a fallback reads every statement, so it's done once for all the sets.
-  gains = Activity.all.map(other => fallback_gain(case, other))
+  gains = Activity.all.map(other => fallbacks.fallback_gain(case, other))
   sets.any(won => won.has(activity) and tips_beside(case, activity, won, sets, gains))
 }
 
@@ -55,7 +89,7 @@ fn tips_beside(
   gains: [Points],
 ) -> Bool {
   proved require won.has(activity)
-    and gains == Activity.all.map(other => fallback_gain(case, other))
+    and gains == Activity.all.map(other => fallbacks.fallback_gain(case, other))
   claim result == any partly in sets {
     not partly.has(activity) and tips(case, activity, won, partly)
   }
@@ -76,12 +110,6 @@ fn tips_beside(
   }
 
   false
-}
-
-// The points that winning just a dispute's fallback would add.
-fn fallback_gain(case: Case, activity: Activity) -> Points {
-  level = fallbacks.fallback_for(case, activity) else return 0
-  activity.points(level) - scoring.awarded_points(case, activity)
 }
 
 // Whether a total reaches a rate that it wouldn't without this gain.
@@ -162,7 +190,7 @@ spec fn fallback_gain_in(
   activity: Activity,
 ) -> Int {
   is_partly_won = activity.part == part and partly.has(activity) and not won.has(activity)
-  if is_partly_won { fallback_gain(case, activity) } else { 0 }
+  if is_partly_won { fallbacks.fallback_gain(case, activity) } else { 0 }
 }
 
 // Fallbacks add their gains to the disputes that are won, whether or not the points at risk go.

@@ -1,6 +1,14 @@
 import ./account { Account }
 import ./case { Entry }
 import ./evidence { Document, Statement }
+import ./example { example_case }
+
+test "a dispute that's too small to matter can't change the award" {
+  var case = example_case()
+  case.change_entry(:walking, entry => entry.account.bad_day = :d)
+  expect could_raise_award(case, :walking)
+  expect not could_raise_award(case, :stairs)
+}
 
 // What was awarded, what the account has every day, and what a document's statement fits.
 data Finding { awarded: Level, told: Level, documented: Level }

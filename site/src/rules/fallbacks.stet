@@ -53,6 +53,16 @@ spec fn could_fall_back_to(case: Case, activity: Activity, level: Level) -> Bool
     }
 }
 
+// The points that winning just a dispute's fallback would add.
+pub fn fallback_gain(case: Case, activity: Activity) -> Points {
+  gain_at(case, activity, fallback_for(case, activity) else return 0)
+}
+
+// The same for a fallback that's already been found, since finding one reads every statement.
+pub fn gain_at(case: Case, activity: Activity, fallback: Level) -> Int {
+  activity.points(fallback) - scoring.awarded_points(case, activity)
+}
+
 // The activities whose fallback is ticked, even if they have none just now.
 pub fn ticked(case: Case) -> ActivitySet {
   claim every activity: Activity {

@@ -103,7 +103,7 @@ fn is_route(case: Case, part: Part, rate: Rate, disputed: ActivitySet, set: Acti
     and Activity.all.all(activity => not set.has(activity) or scoring.gain(case, activity) > spare)
 }
 
-spec fn is_smallest(case: Case, part: Part, rate: Rate, set: ActivitySet) -> Bool {
+pub spec fn is_smallest(case: Case, part: Part, rate: Rate, set: ActivitySet) -> Bool {
   opaque
 
   scoring.rescored(case, part, set) >= part.threshold(rate) and every activity: Activity {
@@ -150,36 +150,4 @@ pub fn is_enough_on_fallbacks(case: Case, part: Part, rate: Rate, route: Activit
 
   support.count_unsupported(case, route) > 0
     and fallbacks.total_on_documents_at_worst(case, part, route) >= part.threshold(rate)
-}
-
-// Whether winning or losing this dispute could make the difference to some rate.
-pub fn could_raise_award(case: Case, activity: Activity) -> Bool {
-  claim result == any rate: Rate {
-    is_open(case, activity.part, rate) and any set: ActivitySet {
-      set.has(activity) and is_smallest(case, activity.part, rate, set)
-    }
-  }
-
-  Rate.all.any(rate => routes_to(case, activity.part, rate).any(route => route.has(activity)))
-}
-
-// Whether it could make the difference to some rate, once every point that's at risk was lost.
-pub fn could_protect_award(case: Case, activity: Activity) -> Bool {
-  spec part = activity.part
-  claim result
-    == (scoring.is_scored(case, part) and any rate: Rate {
-      any won: ActivitySet {
-        won.is_within(scoring.disputed(case, part))
-          and scoring.rescored_at_worst(case, part, won) >= part.threshold(rate)
-          and scoring.rescored_at_worst(case, part, won.without(activity)) < part.threshold(rate)
-      }
-    })
-
-  disputed = scoring.disputed(case, activity.part)
-  scoring.is_scored(case, activity.part) and every_set().any(won => {
-    won.is_within(disputed) and Rate.all.any(rate => {
-      survives_losses(case, activity.part, rate, won)
-        and not survives_losses(case, activity.part, rate, won.without(activity))
-    })
-  })
 }

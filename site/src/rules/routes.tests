@@ -40,13 +40,6 @@ test "a route with nothing to spare doesn't survive the loss of a point" {
   expect survivors.map(route => route.members()) == [[:cooking, :washing], [:cooking, :eating]]
 }
 
-test "a dispute that's too small to matter can't change the award" {
-  var case = example_case()
-  case.change_entry(:walking, entry => entry.account.bad_day = :d)
-  expect could_raise_award(case, :walking)
-  expect not could_raise_award(case, :stairs)
-}
-
 // This model builds each set as a list, and keeps those that have no sufficient set inside them.
 fn plain_routes(total: Int, gains: [(Activity, Int)], threshold: Int) -> List<List<Activity>> {
   var sets: List<(List<Activity>, Int)> = [([], total)]
