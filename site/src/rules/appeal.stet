@@ -20,18 +20,13 @@ pub data Ground {
   claimed: Level,
   account: Account,
   quotes: List<Quote>,
+  is_supported: Bool,
   fallback: Fallback?,
 }
-
-pub fn Ground.has_evidence(self) -> Bool { @quotes.any(quote => quote.is_evidence_for(@account)) }
 
 pub fn Ground.cites(self, exhibit: Exhibit) -> Bool {
   @quotes.any(quote => quote.exhibit == exhibit)
     or (@fallback is some(fallback) and fallback.quotes.any(quote => quote.exhibit == exhibit))
-}
-
-fn Quote.is_evidence_for(self, account: Account) -> Bool {
-  @exhibit is not none and not support.omits_the_risk(@statement, account)
 }
 
 pub fn grounds(case: Case) -> List<Ground> {
@@ -72,6 +67,7 @@ fn ground_for(case: Case, activity: Activity, number: Int) -> Ground {
     claimed: dispute.claimed,
     account: case.entry(activity).account,
     quotes: quotes_for(case, activity),
+    is_supported: support.is_supported(case, activity),
     fallback: argued_fallback(case, activity),
   }
 }
@@ -82,7 +78,7 @@ fn quotes_for(case: Case, activity: Activity) -> List<Quote> {
   }
 
   claim result.map(quote => quote.statement) == backing(case, activity)
-  claim result.any(quote => quote.is_evidence_for(case.entry(activity).account))
+  claim result.any(quote => support.is_evidence(case, quote.statement))
     == support.is_supported(case, activity)
 
   var quotes = List<Quote>()
@@ -142,19 +138,29 @@ pub spec fn are_grounds_of(case: Case, grounds: [Ground]) -> Bool {
     and every ground in grounds { is_faithful(case, ground) }
 }
 
-// A ground says only what the case does, and has evidence just when a document supports it.
+// A ground says only what the case does, and quotes evidence just when it's supported.
 spec fn is_faithful(case: Case, ground: Ground) -> Bool {
   entry = case.entry(ground.activity)
   entry.awarded == ground.awarded
     and entry.account == ground.account
     and entry.account.counted() == ground.claimed
     and Int(ground.claimed) > Int(ground.awarded)
-    and ground.has_evidence() == support.is_supported(case, ground.activity)
+    and ground.is_supported == support.is_supported(case, ground.activity)
+    and ground.is_supported
+      == ground.quotes.any(quote => support.is_evidence(case, quote.statement))
+    and (ground.is_supported or documents_omit_the_risk(ground))
     and ground.quotes.map(quote => quote.statement) == backing(case, ground.activity)
     and is_fallback_of(case, ground.activity, ground.fallback)
     and every quote in ground.quotes {
       quote.statement.activity == ground.activity and is_supplied(case, quote)
     }
+}
+
+// This is the only way that a ground can quote a document and still be unsupported.
+pub spec fn documents_omit_the_risk(ground: Ground) -> Bool {
+  every quote in ground.quotes {
+    quote.exhibit is none or support.omits_the_risk(quote.statement, ground.account)
+  }
 }
 
 // A quote is a statement in the case, unchanged, from the claimant or from the document that it

@@ -7,7 +7,7 @@ fn ground_about(case: Case, activity: Activity) -> Ground {
 
 test "the example has seven grounds, and three of them lack evidence" {
   found = grounds(example_case())
-  expect found.map(ground => (ground.number, ground.activity, ground.has_evidence())) == [
+  expect found.map(ground => (ground.number, ground.activity, ground.is_supported)) == [
     (1, :cooking, true), (2, :eating, false), (3, :washing, true), (4, :dressing, true),
     (5, :medicines, false), (6, :walking, true), (7, :stairs, false),
   ]
@@ -34,9 +34,9 @@ test "a document that describes less than the ground claims isn't quoted" {
 test "evidence about bad days supports a ground only while those days count" {
   var case = example_case()
   case.change_entry(:washing, entry => entry.account.good_day = :d)
-  expect ground_about(case, :washing).has_evidence()
+  expect ground_about(case, :washing).is_supported
   case.change_entry(:washing, entry => entry.account.is_risky = false)
-  expect not ground_about(case, :washing).has_evidence()
+  expect not ground_about(case, :washing).is_supported
 }
 
 test "leaving a dispute out closes up the numbers" {

@@ -83,7 +83,7 @@ pub fn reminders(case: Case, today: time.Date?) -> List<Reminder> {
   unfinished = Activity.all.count(activity => not case.entry(activity).account.is_complete())
   if unfinished > 0 { found.push(:unfinished(unfinished)) }
 
-  unsupported = appeal.grounds(case).filter(ground => not ground.has_evidence())
+  unsupported = appeal.grounds(case).filter(ground => not ground.is_supported)
   if not unsupported.is_empty() {
     found.push(:unsupported(unsupported.map(ground => ground.number)))
   }

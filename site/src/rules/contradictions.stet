@@ -4,6 +4,7 @@ import ./case { Case }
 import ./evidence { Statement, When }
 import ./scheme { Activity, Level }
 import ./scoring
+import ./support
 
 pub type Contradiction =
   | back_to_front
@@ -92,8 +93,8 @@ fn check_statement(case: Case, statement: Statement) -> Contradiction? {
   answer = try checked_against(case, statement)
   if statement.source == :assessor {
     account = case.entry(statement.activity).account
-    covers_the_days = statement.when != :bad_days or account.counts_bad_days()
-    is_more = covers_the_days and statement.level.is_above(answer)
+    is_more =
+      support.is_about_days_that_count(statement, account) and statement.level.is_above(answer)
     return if is_more { :assessor_saw_more(statement, answer) } else { none }
   }
 

@@ -163,8 +163,9 @@ fn numbered(grounds: [Ground]) -> Text {
 
 fn argue(ground: Ground) -> List<Block> {
   proved require ground.account.counted() == ground.claimed
-  claim result.any(block => block is :warning(_)) == not ground.has_evidence()
-  claim lines(result) == letter_spec.argument(ground, ground.has_evidence())
+  proved require ground.is_supported or appeal.documents_omit_the_risk(ground)
+  claim result.any(block => block is :warning(_)) == not ground.is_supported
+  claim lines(result) == letter_spec.argument(ground, ground.is_supported)
 
   activity = ground.activity
   (awarded, claimed) = (finding(activity, ground.awarded), finding(activity, ground.claimed))
@@ -174,7 +175,7 @@ fn argue(ground: Ground) -> List<Block> {
     :paragraph(my_week(ground)),
   ]
   blocks.append(quoted(ground.quotes))
-  if not ground.has_evidence() { blocks.push(:warning(mark(ground))) }
+  if not ground.is_supported { blocks.push(:warning(mark(ground))) }
   if ground.fallback is some(fallback) {
     lesser = finding(activity, fallback.level)
     blocks.push(:paragraph("If that is not accepted, it should at least have found {lesser}."))

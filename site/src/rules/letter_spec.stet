@@ -438,12 +438,8 @@ proof fn supported_ground_has_a_document(case: Case, grounds: [Ground], ground: 
 
   ground_is_written(case, grounds, ground)
   appeal.quotes_are_sound(case, grounds, ground)
-  prove ground.has_evidence()
-  found = ground.quotes.first_where(quote => {
-    quote.exhibit is not none and not support.omits_the_risk(quote.statement, ground.account)
-  })
-
-  if found is some(quote) {
+  prove ground.quotes.any(quote => support.is_evidence(case, quote.statement))
+  if ground.quotes.first_where(quote => support.is_evidence(case, quote.statement)) is some(quote) {
     prove is_evidence_of(case, quote, ground.activity, ground.claimed)
   }
 }

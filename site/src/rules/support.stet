@@ -6,8 +6,14 @@ import ./case { Case }
 import ./evidence { Statement, is_from_claimant }
 import ./scheme { Activity }
 
+// A statement about bad days counts only if there are enough of them. One about other days always
+// does.
+pub fn is_about_days_that_count(statement: Statement, account: Account) -> Bool {
+  statement.when != :bad_days or account.counts_bad_days()
+}
+
 // A statement backs the account if it describes at least as much difficulty as the description that
-// counts. One about bad days does so only if there are enough of those days to count.
+// counts, on days that count.
 pub fn backs(statement: Statement, account: Account) -> Bool {
   claim result
     == (account.counted() is some(level)
@@ -17,8 +23,7 @@ pub fn backs(statement: Statement, account: Account) -> Bool {
   claim if statement.when != :bad_days and account.counted() == statement.level { result }
 
   claimed = account.counted() else return false
-  covers_the_days = statement.when != :bad_days or account.counts_bad_days()
-  covers_the_days and not claimed.is_above(statement.level)
+  is_about_days_that_count(statement, account) and not claimed.is_above(statement.level)
 }
 
 pub fn is_quotable(case: Case, statement: Statement) -> Bool {
@@ -52,6 +57,7 @@ pub fn omits_the_risk(statement: Statement, account: Account) -> Bool {
 }
 
 // Whether a statement is evidence for the description that it fits, whatever the account claims.
+// Both a ground's support and its fallback are decided from this.
 pub fn is_evidence(case: Case, statement: Statement) -> Bool {
   spec week = case.entry(statement.activity).account
   claim result
@@ -66,9 +72,9 @@ pub fn is_evidence(case: Case, statement: Statement) -> Bool {
 
   account = case.entry(statement.activity).account
   statement.source is :document(_)
-    and case.evidence.is_citable(statement)
-    and (statement.when != :bad_days or account.counts_bad_days())
+    and is_about_days_that_count(statement, account)
     and not omits_the_risk(statement, account)
+    and case.evidence.is_citable(statement)
 }
 
 // The claimant's own words are quoted, but only a document is supporting evidence.
@@ -116,11 +122,11 @@ pub fn is_supported(case: Case, activity: Activity) -> Bool {
     }
   }
 
+  claimed = case.entry(activity).account.counted() else return false
   case.evidence.statements.any(statement => {
     statement.activity == activity
-      and statement.source is :document(_)
-      and is_quotable(case, statement)
-      and not omits_the_risk(statement, case.entry(activity).account)
+      and not claimed.is_above(statement.level)
+      and is_evidence(case, statement)
   })
 }
 
