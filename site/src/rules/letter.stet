@@ -164,7 +164,6 @@ fn numbered(grounds: [Ground]) -> Text {
 fn argue(ground: Ground) -> List<Block> {
   proved require ground.account.counted() == ground.claimed
   proved require ground.is_supported or appeal.documents_omit_the_risk(ground)
-  claim result.any(block => block is :warning(_)) == not ground.is_supported
   claim lines(result) == letter_spec.argument(ground, ground.is_supported)
 
   activity = ground.activity

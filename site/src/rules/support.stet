@@ -87,41 +87,6 @@ pub fn is_supported(case: Case, activity: Activity) -> Bool {
           and Int(statement.level) >= Int(claimed)
       })
 
-  // A ground never passes as supported unless a document describes at least what it claims, and
-  // isn't kept back.
-  claim if result {
-    case.entry(activity).account.counted() is some(claimed)
-      and any statement in case.evidence.statements {
-        statement.activity == activity
-          and not shows_nothing(statement.words)
-          and Int(statement.level) >= Int(claimed)
-          and any document in case.evidence.documents {
-            statement.source == :document(document.id)
-              and not shows_nothing(document.title)
-              and not document.is_kept_back
-          }
-      }
-  }
-
-  // Nor on a risk of harm that no document speaks of. Either there are 4 bad days, or a document
-  // tells of the risk, or one finds the difficulty beyond the bad days.
-  spec account = case.entry(activity).account
-  claim if result and account.bad_days is not some(4..=7) {
-    any statement in case.evidence.statements {
-      statement.activity == activity
-        and statement.source is :document(_)
-        and is_quotable(case, statement)
-        and (statement.tells_of_risk or statement.when is :good_days | :most_days)
-    }
-  }
-
-  // Nor is a ground marked when a document does back it, and any risk that it rests on.
-  claim every statement in case.evidence.statements {
-    if statement.activity == activity and statement.source != :claimant {
-      result or not is_quotable(case, statement) or omits_the_risk(statement, account)
-    }
-  }
-
   claimed = case.entry(activity).account.counted() else return false
   case.evidence.statements.any(statement => {
     statement.activity == activity
@@ -136,4 +101,50 @@ pub fn count_unsupported(case: Case, disputes: ActivitySet) -> Int {
     == every activity: Activity { not disputes.has(activity) or is_supported(case, activity) }
 
   Activity.all.count(activity => disputes.has(activity) and not is_supported(case, activity))
+}
+
+// The claim on is_supported rests on is_evidence, so a mistake in that rule would pass it. These
+// three don't mention is_evidence, and each rules out one harm that such a mistake could do.
+
+// A ground never passes as supported unless a document describes at least what it claims, and isn't
+// kept back.
+pub proof fn support_needs_a_document(case: Case, activity: Activity) {
+  claim if is_supported(case, activity) {
+    case.entry(activity).account.counted() is some(claimed)
+      and any statement in case.evidence.statements {
+        statement.activity == activity
+          and not shows_nothing(statement.words)
+          and Int(statement.level) >= Int(claimed)
+          and any document in case.evidence.documents {
+            statement.source == :document(document.id)
+              and not shows_nothing(document.title)
+              and not document.is_kept_back
+          }
+      }
+  }
+}
+
+// Nor does it pass on a risk of harm that no document speaks of. Either there are 4 bad days, or a
+// document tells of the risk, or one finds the difficulty beyond the bad days.
+pub proof fn a_risk_needs_a_document(case: Case, activity: Activity) {
+  claim if is_supported(case, activity)
+      and case.entry(activity).account.bad_days is not some(4..=7) {
+    any statement in case.evidence.statements {
+      statement.activity == activity
+        and statement.source is :document(_)
+        and is_quotable(case, statement)
+        and (statement.tells_of_risk or statement.when is :good_days | :most_days)
+    }
+  }
+}
+
+// Nor is a ground marked when a document does back it, and any risk that it rests on.
+pub proof fn a_backing_document_is_enough(case: Case, activity: Activity) {
+  claim every statement in case.evidence.statements {
+    if statement.activity == activity and statement.source != :claimant {
+      is_supported(case, activity)
+        or not is_quotable(case, statement)
+        or omits_the_risk(statement, case.entry(activity).account)
+    }
+  }
 }
