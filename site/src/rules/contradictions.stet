@@ -1,6 +1,6 @@
 // Finds what doesn't fit together in a case, before a tribunal does.
 import ./account { Account, days_in_week }
-import ./case { Case }
+import ./case { Case, Entry }
 import ./evidence { Statement, When }
 import ./scheme { Activity, Level }
 import ./scoring
@@ -59,6 +59,7 @@ pub fn flags_for(case: Case, activity: Activity) -> List<Flag> {
   found.map(contradiction => Flag { activity, contradiction })
 }
 
+// A statement is checked in two ways: by the description that it fits, and by any risk.
 pub fn contradictions_in(case: Case, statement: Statement) -> List<Contradiction> {
   // Whoever tells of a risk contradicts an account that has bad days, and its box unticked.
   spec week = case.entry(statement.activity).account
@@ -66,55 +67,56 @@ pub fn contradictions_in(case: Case, statement: Statement) -> List<Contradiction
     == (statement.tells_of_risk and week.bad_days is some(1..=7) and not week.is_risky)
 
   // That hides no other contradiction.
-  claim if check_statement(case, statement) is some(clash) { result.has(clash) }
+  claim if check_description(case, statement) is :clashes(clash) { result.has(clash) }
 
   var found = List<Contradiction>()
-  if check_statement(case, statement) is some(clash) { found.push(clash) }
-
-  account = case.entry(statement.activity).account
-  if statement.tells_of_risk and not account.is_risky and (account.bad_days else 0) > 0 {
-    found.push(:untold_risk(statement))
-  }
-
+  if check_description(case, statement) is :clashes(clash) { found.push(clash) }
+  if check_risk(case, statement) is some(clash) { found.push(clash) }
   found
 }
 
-// Compares the description that a statement fits with the account's, or the decision's.
-fn check_statement(case: Case, statement: Statement) -> Contradiction? {
-  // The assessor contradicts the decision just by recording more than it gave, on days that count.
-  spec entry = case.entry(statement.activity)
-  claim if statement.source == :assessor {
-    (result is not none)
-      == (entry.awarded is some(awarded)
-        and Int(statement.level) > Int(awarded)
-        and (statement.when != :bad_days or entry.account.has_enough_bad_days()))
-  }
-
-  answer = try checked_against(case, statement)
-  if statement.source == :assessor {
-    account = case.entry(statement.activity).account
-    is_more =
-      support.is_about_days_that_count(statement, account) and statement.level.is_above(answer)
-    return if is_more { :assessor_saw_more(statement, answer) } else { none }
-  }
-
-  if answer.is_above(statement.level) { return :milder(statement, answer) }
-  if statement.level.is_above(answer) { return :harsher(statement, answer) }
-  none
-}
-
+// Only descriptions are counted. A risk isn't, even while the number of bad days is missing.
 pub fn count_unchecked(case: Case) -> Int {
-  case.evidence.statements.count(statement => checked_against(case, statement) is none)
+  case.evidence.statements.count(statement => check_description(case, statement) is :unchecked)
 }
+
+// A description is unchecked until the answer that it's compared with has been entered.
+type Comparison = unchecked | passes | clashes(Contradiction)
 
 // The assessor is expected to disagree with the claimant, so is checked against the decision.
-fn checked_against(case: Case, statement: Statement) -> Level? {
-  entry = case.entry(statement.activity)
-  if statement.source != :assessor { return told_for(entry.account, statement.when) }
+fn check_description(case: Case, statement: Statement) -> Comparison {
+  // The assessor contradicts the decision just by recording more than it gave, on days that count.
+  spec entered = case.entry(statement.activity)
+  claim if statement.source == :assessor {
+    (result is :clashes(_))
+      == (entered.awarded is some(awarded)
+        and Int(statement.level) > Int(awarded)
+        and (statement.when != :bad_days or entered.account.has_enough_bad_days()))
+  }
 
-  awarded = try entry.awarded
-  turns_on_bad_days = statement.when == :bad_days and statement.level.is_above(awarded)
-  if turns_on_bad_days and entry.account.bad_days is none { none } else { awarded }
+  entry = case.entry(statement.activity)
+  if statement.source == :assessor {
+    compare_with_decision(statement, entry)
+  } else {
+    compare_with_account(statement, entry.account)
+  }
+}
+
+fn compare_with_decision(statement: Statement, entry: Entry) -> Comparison {
+  awarded = entry.awarded else return :unchecked
+  if not statement.level.is_above(awarded) { return :passes }
+  if support.is_about_days_that_count(statement, entry.account) {
+    return :clashes(:assessor_saw_more(statement, awarded))
+  }
+
+  if entry.account.bad_days is none { :unchecked } else { :passes }
+}
+
+fn compare_with_account(statement: Statement, account: Account) -> Comparison {
+  told = told_for(account, statement.when) else return :unchecked
+  if told.is_above(statement.level) { return :clashes(:milder(statement, told)) }
+  if statement.level.is_above(told) { return :clashes(:harsher(statement, told)) }
+  :passes
 }
 
 // If the week has only one kind of day, every statement is compared with that.
@@ -124,6 +126,12 @@ fn told_for(account: Account, when: When) -> Level? {
     :bad_days if account.bad_days != 0 => account.bad_day
     else => account.on_most_days()
   }
+}
+
+fn check_risk(case: Case, statement: Statement) -> Contradiction? {
+  account = case.entry(statement.activity).account
+  is_untold = not account.is_risky and (account.bad_days else 0) > 0
+  if statement.tells_of_risk and is_untold { :untold_risk(statement) } else { none }
 }
 
 // The pairs are spelled out, so that a slip in the table can't change the claims too.

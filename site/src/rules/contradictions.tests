@@ -1,4 +1,3 @@
-import ./case { Entry }
 import ./evidence { Source }
 import ./example { example_case }
 
@@ -22,24 +21,24 @@ test "the example has three contradictions" {
 
 test "a statement is compared with the account of the same days" {
   case = cooking(Account { bad_days: 3, good_day: :b, bad_day: :d })
-  expect check_statement(case, says(:b, :good_days)) is none
-  expect check_statement(case, says(:d, :bad_days)) is none
-  expect check_statement(case, says(:b, :most_days)) is none
-  expect check_statement(case, says(:c, :bad_days)) is some(:milder(_, :d))
-  expect check_statement(case, says(:d, :most_days)) is some(:harsher(_, :b))
+  expect check_description(case, says(:b, :good_days)) == :passes
+  expect check_description(case, says(:d, :bad_days)) == :passes
+  expect check_description(case, says(:b, :most_days)) == :passes
+  expect check_description(case, says(:c, :bad_days)) is :clashes(:milder(_, :d))
+  expect check_description(case, says(:d, :most_days)) is :clashes(:harsher(_, :b))
 }
 
 test "a statement about good days contradicts an account that has none" {
   case = cooking(Account { bad_days: 7, good_day: :b, bad_day: :d })
-  expect check_statement(case, says(:b, :good_days)) is some(:milder(_, :d))
+  expect check_description(case, says(:b, :good_days)) is :clashes(:milder(_, :d))
 }
 
 test "the assessor contradicts the decision only by recording more than it awarded" {
   case = cooking(Account { bad_days: 5, good_day: :b, bad_day: :d })
-  expect check_statement(case, says(:b, :most_days, source: :assessor)) is none
-  expect check_statement(case, says(:b, :bad_days, source: :assessor)) is none
-  expect check_statement(case, says(:c, :most_days, source: :assessor))
-    is some(:assessor_saw_more(_, :b))
+  expect check_description(case, says(:b, :most_days, source: :assessor)) == :passes
+  expect check_description(case, says(:b, :bad_days, source: :assessor)) == :passes
+  expect check_description(case, says(:c, :most_days, source: :assessor))
+    is :clashes(:assessor_saw_more(_, :b))
 }
 
 test "good days that are harder than bad days are flagged" {
@@ -68,14 +67,14 @@ test "using stairs unaided is questioned from a walk of 20 metres, and not from 
 
 test "a statement about bad days is compared with the good days, if there are no bad ones" {
   case = cooking(Account { bad_days: 0, good_day: :b, bad_day: :d })
-  expect check_statement(case, says(:b, :bad_days)) is none
-  expect check_statement(case, says(:d, :bad_days)) is some(:harsher(_, :b))
+  expect check_description(case, says(:b, :bad_days)) == :passes
+  expect check_description(case, says(:d, :bad_days)) is :clashes(:harsher(_, :b))
 }
 
 test "what the assessor recorded of good days is set against the decision too" {
   case = cooking(Account { bad_days: 5, good_day: :b, bad_day: :d })
-  expect check_statement(case, says(:c, :good_days, source: :assessor))
-    is some(:assessor_saw_more(_, :b))
+  expect check_description(case, says(:c, :good_days, source: :assessor))
+    is :clashes(:assessor_saw_more(_, :b))
 }
 
 test "only three pairs of activities are hard to square" {
@@ -133,7 +132,8 @@ test "on risky bad days, a pair clashes from (d), if the other is (a) on all 7 d
 fn assessor_counts_on(is_risky: Bool) -> List<Int> {
   [0, 1, 2, 3, 4, 5, 6, 7].filter(bad_days => {
     case = cooking(Account { bad_days, good_day: :b, bad_day: :d, is_risky })
-    check_statement(case, says(:d, :bad_days, source: :assessor)) is some(:assessor_saw_more(_, :b))
+    check_description(case, says(:d, :bad_days, source: :assessor))
+      is :clashes(:assessor_saw_more(_, :b))
   })
 }
 
