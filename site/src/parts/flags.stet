@@ -4,10 +4,9 @@ import ../desk
 import ../rules/case { Case }
 import ../rules/contradictions { Flag }
 import ../rules/evidence { Statement }
-import ../rules/phrases { description, points }
+import ../rules/phrases { description, points, source_name }
 import ../rules/scheme { Activity, Level }
 import ./pieces { Pieces }
-import ./statement_form { source_name }
 
 data Explanation { title: Text, detail: List<Text>, advice: Text }
 
@@ -47,7 +46,7 @@ fn explain(case: Case, flag: Flag) -> Explanation {
       ],
       advice: "Ask the claimant whether trying this alone on a bad day would risk harm.",
     }
-    :unlike(other, told, when) => Explanation {
+    :like_activity_is_easy(other, told, when) => Explanation {
       title: "Two answers are hard to square",
       detail: [
         "On {when.phrase} the account has {description(activity, told)}, and yet {description(other, :a)}.",

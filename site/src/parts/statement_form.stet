@@ -6,6 +6,7 @@ import ../desk
 import ../rules/blanks { shows_nothing }
 import ../rules/descriptions { describe }
 import ../rules/evidence { Evidence, Source, Statement, When, is_from_claimant }
+import ../rules/phrases { source_name }
 import ../rules/scheme { Activity, Level }
 
 // A new statement starts with nothing chosen, so that a default can't put words in anyone's mouth.
@@ -40,19 +41,6 @@ fn Draft.finish(self) -> Statement {
     when: @when else fail Missing { message: "Choose which days it’s about." },
     level: @level else fail Missing { message: "Choose the description that it fits." },
     tells_of_risk: @tells_of_risk,
-  }
-}
-
-// It's in pieces, so that a title can be drawn in its own direction.
-pub fn source_name(evidence: Evidence, source: Source) -> List<Text> {
-  match source {
-    :claimant => ["The claimant"]
-    :assessor => ["The assessor"]
-    :adviser => ["Adviser’s note"]
-    :document(id) => match evidence.exhibit_for(source) {
-      some(exhibit) => ["{exhibit.label()}, ", exhibit.document.title]
-      none => [evidence.documents.first_where(it => it.id == id)?.title else "A removed document"]
-    }
   }
 }
 

@@ -7,10 +7,11 @@ import ../rules/case { Case }
 import ../rules/contradictions { contradictions_in }
 import ../rules/evidence { Source, Statement, is_from_claimant }
 import ../rules/fallbacks
+import ../rules/phrases { source_name }
 import ../rules/scheme { Activity, Level }
 import ../rules/support
 import ./pieces { Pieces }
-import ./statement_form { Draft, source_name }
+import ./statement_form { Draft }
 
 // Finding a fallback reads every statement, so it's done once for all the rows.
 live fallback_levels =

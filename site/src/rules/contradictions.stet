@@ -15,8 +15,8 @@ pub type Contradiction =
   | assessor_saw_more(statement: Statement, awarded: Level)
   // A statement tells of a risk of harm, and an account that has bad days doesn't.
   | untold_risk(statement: Statement)
-  // The account has great difficulty here, and none in an activity that takes the same abilities.
-  | unlike(other: Activity, told: Level, when: When)
+  // The account has great difficulty here, and none in a like activity.
+  | like_activity_is_easy(other: Activity, told: Level, when: When)
 
 pub data Flag { activity: Activity, contradiction: Contradiction }
 
@@ -43,7 +43,9 @@ pub fn flags_for(case: Case, activity: Activity) -> List<Flag> {
     if activity == hard
         and case.entry(hard).account.counted() is some(:d | :e)
         and case.entry(easy).account.days_at(:a) == 7 {
-      any flag in result { flag.contradiction is :unlike(other, _, _) and other == easy }
+      any flag in result {
+        flag.contradiction is :like_activity_is_easy(other, _, _) and other == easy
+      }
     }
   }
 
@@ -52,7 +54,7 @@ pub fn flags_for(case: Case, activity: Activity) -> List<Flag> {
   found.append(
     case.evidence.about(activity).flat_map(statement => contradictions_in(case, statement))
   )
-  if check_related(case, activity) is some(clash) { found.push(clash) }
+  if check_like_activity(case, activity) is some(clash) { found.push(clash) }
 
   at_risk = scoring.at_risk(case, activity)
   if at_risk > 0 { found.push(:over_awarded(at_risk)) }
@@ -139,24 +141,27 @@ spec fn like_activities() -> [(Activity, Activity)] {
   [(:eating, :cooking), (:dressing, :washing), (:walking, :stairs)]
 }
 
-table related(activity: Activity) -> Activity? {
+// A like activity takes much the same abilities.
+table like_activity(activity: Activity) -> Activity? {
   :eating   => :cooking
   :dressing => :washing
   :walking  => :stairs
   else      => none
 }
 
-fn check_related(case: Case, activity: Activity) -> Contradiction? {
-  other = try related(activity)
+fn check_like_activity(case: Case, activity: Activity) -> Contradiction? {
+  other = try like_activity(activity)
   (hard, easy) = (case.entry(activity).account, case.entry(other).account)
   usual = try hard.on_most_days()
-  if usual.is_above(:c) and easy.on_most_days() == :a { return :unlike(other, usual, :most_days) }
+  if usual.is_above(:c) and easy.on_most_days() == :a {
+    return :like_activity_is_easy(other, usual, :most_days)
+  }
 
   // A few bad days may be bad for both, so they clash only with a week that's easy throughout.
   counted = try hard.counted()
   is_always_easy = easy.days_at(:a) == days_in_week
   if counted.is_above(:c) and hard.rests_on_risk() and is_always_easy {
-    :unlike(other, counted, :bad_days)
+    :like_activity_is_easy(other, counted, :bad_days)
   } else {
     none
   }

@@ -52,7 +52,7 @@ test "needing to be fed doesn't fit with cooking unaided" {
   expect all_flags(case).is_empty()
   case.change_entry(:cooking, entry => entry.account = Account { bad_days: 0, good_day: :a })
   expect all_flags(case)
-    == [Flag { activity: :eating, contradiction: :unlike(:cooking, :e, :most_days) }]
+    == [Flag { activity: :eating, contradiction: :like_activity_is_easy(:cooking, :e, :most_days) }]
 }
 
 test "using stairs unaided is questioned from a walk of 20 metres, and not from 50" {
@@ -62,7 +62,7 @@ test "using stairs unaided is questioned from a walk of 20 metres, and not from 
   expect all_flags(case).is_empty()
   case.change_entry(:walking, entry => entry.account.bad_day = :d)
   expect all_flags(case)
-    == [Flag { activity: :walking, contradiction: :unlike(:stairs, :d, :most_days) }]
+    == [Flag { activity: :walking, contradiction: :like_activity_is_easy(:stairs, :d, :most_days) }]
 }
 
 test "a statement about bad days is compared with the good days, if there are no bad ones" {
@@ -122,7 +122,8 @@ test "on risky bad days, a pair clashes from (d), if the other is (a) on all 7 d
   case.entries[hard] = Entry { account: Account { bad_days, good_day: :b, bad_day, is_risky } }
   case.entries[easy] = Entry { account: other_week }
   if bad_days > 1 and bad_day == :d and is_risky and is_always_easy {
-    expect all_flags(case) == [Flag { activity: hard, contradiction: :unlike(easy, :d, :bad_days) }]
+    expect all_flags(case)
+      == [Flag { activity: hard, contradiction: :like_activity_is_easy(easy, :d, :bad_days) }]
   } else {
     expect all_flags(case) == []
   }

@@ -1,8 +1,9 @@
-// Pieces of English that the letter and the page's screens share.
+// Pieces of English that the letter and the page's screens use.
 import time
 import zone
 import ./blanks { shows_nothing }
 import ./descriptions { describe }
+import ./evidence { Evidence, Source }
 import ./scheme { Activity, Level, Part, Rate }
 
 pub fn points(count: Int) -> Text { count.with_noun("point", "points") }
@@ -21,6 +22,19 @@ pub table the_rate(rate: Rate) -> Str {
 
 pub fn could_lose(part: Part, pounds: Int) -> Text {
   "Appealing could lose £{pounds} a week for {part.title}"
+}
+
+// It's in pieces, so that a title can be drawn in its own direction.
+pub fn source_name(evidence: Evidence, source: Source) -> List<Text> {
+  match source {
+    :claimant => ["The claimant"]
+    :assessor => ["The assessor"]
+    :adviser => ["Adviser’s note"]
+    :document(id) => match evidence.exhibit_for(source) {
+      some(exhibit) => ["{exhibit.label()}, ", exhibit.document.title]
+      none => [evidence.documents.first_where(it => it.id == id)?.title else "A removed document"]
+    }
+  }
 }
 
 // The texts that aren't blank, with a separator between each and the next.
