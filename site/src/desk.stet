@@ -1,13 +1,10 @@
-// The case that's open, which is saved in this browser. Only the functions here change it.
+// Keeps the open case in this browser, from opening it to erasing it. Every change is saved through
+// this file, including those in edits.stet.
 import json { Json }
 import page { StorageArea }
 import storage
-import ./rules/account { Account }
-import ./rules/activity_set { ActivitySet }
 import ./rules/case { Case }
 import ./rules/removal { Removal, loses_only }
-import ./rules/scheme { Activity, Level, Part }
-import ./rules/scoring
 
 // `opening` is new each time a case is opened, so that a half-filled form can't outlive its case.
 data Saved { case: Case? = none, opening: Int = 0 }
@@ -55,7 +52,8 @@ fn spare_keys(area: StorageArea) -> List<Text> {
   Storage.keys(area).filter(key => key.starts_with("{case_key}."))
 }
 
-// Every change but a removal is saved here, and app.stet claims that there's no other way.
+// Every change that loses nothing is saved here. app.stet claims that only three other functions
+// write to storage: remove, erase and bring_forward.
 fn save<E>(make_change: pure fn(edit Saved) fails E) fails E {
   @store.change(saved => saved.apply(make_change))
 }
@@ -113,45 +111,4 @@ pub fn change<E>(make_change: pure fn(edit Case) fails E) fails E {
   save(saved => {
     if saved.opening == shown and edit saved.case is some(case) { make_change(edit case) }
   })
-}
-
-pub fn award(activity: Activity, level: Level) {
-  change(case => case.change_entry(activity, entry => entry.awarded = level))
-}
-
-pub fn award_nothing_for_the_rest(part: Part) {
-  change(
-    case => for activity in part.activities() {
-      case.change_entry(activity, entry => entry.awarded = entry.awarded else :a)
-    }
-  )
-}
-
-pub fn clear_awards(part: Part) {
-  change(
-    case => for activity in part.activities() {
-      case.change_entry(activity, entry => entry.awarded = none)
-    }
-  )
-}
-
-pub fn tell(activity: Activity, answer: pure fn(edit Account)) {
-  change(case => case.change_entry(activity, entry => answer(edit entry.account)))
-}
-
-pub fn set_argued(activity: Activity, is_argued: Bool) {
-  change(case => case.change_entry(activity, entry => entry.is_left_out = not is_argued))
-}
-
-pub fn tick_fallback(activity: Activity, is_ticked: Bool) {
-  change(case => case.change_entry(activity, entry => entry.is_fallback_ticked = is_ticked))
-}
-
-// Only today's disputes are left out, so one that arises later isn't silently dropped.
-pub fn argue_only(part: Part, kept: ActivitySet) {
-  change(
-    case => for activity in scoring.disputed(case, part).members() {
-      case.change_entry(activity, entry => entry.is_left_out = not kept.has(activity))
-    }
-  )
 }

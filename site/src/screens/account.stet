@@ -3,6 +3,7 @@ import icons { Icon }
 import router
 import widgets/tabs
 import ../desk
+import ../edits
 import ../parts/activity_icon { ActivityIcon }
 import ../parts/flags { Flags }
 import ../parts/standing { StandingBadge, Verdict }
@@ -57,7 +58,7 @@ view Interview(activity: Activity) {
         <h2 id="activity-title" tabindex="-1">{activity.title}</h2><p>{activity.part.title}</p>
       </hgroup>
       if desk.case.entry(activity).account != (Account {}) {
-        <button class="small ghost end" on.click={desk.tell(activity, it => it = Account {})}>
+        <button class="small ghost end" on.click={edits.tell(activity, it => it = Account {})}>
           "Clear answers"
         </button>
       }
@@ -100,7 +101,7 @@ view Week(activity: Activity) {
               name="bad-days"
               aria-label={count.with_noun("bad day", "bad days")}
               checked={@bad_days == count}
-              on.change={desk.tell(activity, it => it.bad_days = count)}
+              on.change={edits.tell(activity, it => it.bad_days = count)}
             />
             "{count}"
           </label>
@@ -150,7 +151,7 @@ view Ladder(activity: Activity) {
             aria-label="Good days: {words}"
             disabled={@account.bad_days == days_in_week}
             checked={@account.on_good_days() == level}
-            on.change={desk.tell(activity, it => it.good_day = level)}
+            on.change={edits.tell(activity, it => it.good_day = level)}
           />
         </label>
         <label>
@@ -160,7 +161,7 @@ view Ladder(activity: Activity) {
             aria-label="Bad days: {words}"
             disabled={@account.bad_days == 0}
             checked={@account.on_bad_days() == level}
-            on.change={desk.tell(activity, it => it.bad_day = level)}
+            on.change={edits.tell(activity, it => it.bad_day = level)}
           />
         </label>
       </div>
@@ -174,7 +175,7 @@ view Risk(activity: Activity) {
       <input
         type="checkbox"
         checked={desk.case.entry(activity).account.is_risky}
-        on.change={desk.tell(activity, it => it.is_risky = checked)}
+        on.change={edits.tell(activity, it => it.is_risky = checked)}
       />
       "On a bad day, trying this alone would risk harm"
     </label>

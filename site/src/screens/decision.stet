@@ -2,6 +2,7 @@
 import time
 import ../calendar { calendar }
 import ../desk
+import ../edits
 import ../rules/descriptions { describe }
 import ../rules/phrases
 import ../rules/scheme { Activity, Level, Part }
@@ -97,7 +98,7 @@ view PartPoints(part: Part) {
           class="small"
           aria-label="The rest scored 0 in {part.title}"
           disabled={@blanks == 0}
-          on.click={desk.award_nothing_for_the_rest(part)}
+          on.click={edits.award_nothing_for_the_rest(part)}
         >
           "The rest scored 0"
         </button>
@@ -105,7 +106,7 @@ view PartPoints(part: Part) {
           class="small ghost"
           aria-label="Clear {part.title}"
           disabled={@blanks == part.activities().size}
-          on.click={desk.clear_awards(part)}
+          on.click={edits.clear_awards(part)}
         >
           "Clear"
         </button>
@@ -132,7 +133,7 @@ view ActivityPoints(activity: Activity) {
             name="awarded-{activity.name}"
             aria-label="{activity.title}, {phrases.points(activity.points(level))}"
             checked={@awarded == level}
-            on.change={desk.award(activity, level)}
+            on.change={edits.award(activity, level)}
           />
           "{activity.points(level)}"
         </label>

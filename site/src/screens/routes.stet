@@ -1,5 +1,6 @@
 // The fifth step: choosing what to dispute, from the smallest sets that would raise the award.
 import ../desk
+import ../edits
 import ../parts/dispute_box { DisputeBox, FallbackBox }
 import ../parts/points_bar { BarKey, PointsBar }
 import ../rules/activity_set { ActivitySet }
@@ -93,13 +94,13 @@ view Disputes(part: Part) {
   }
   <div class="disputes" role="group" aria-label="Disputes in {part.title}">
     for activity in @disputed {
-      <DisputeBox case={desk.case} activity={activity} on.tick={desk.set_argued(activity, value)}/>
+      <DisputeBox case={desk.case} activity={activity} on.tick={edits.set_argued(activity, value)}/>
     }
     if scoring.chosen(desk.case, part).size() < @disputed.size {
       <button
         class="small ghost"
         aria-label="Tick all in {part.title}"
-        on.click={desk.argue_only(part, scoring.disputed(desk.case, part))}
+        on.click={edits.argue_only(part, scoring.disputed(desk.case, part))}
       >
         "Tick all"
       </button>
@@ -123,7 +124,7 @@ view OnDocuments(part: Part) {
             case={desk.case}
             activity={activity}
             level={level}
-            on.tick={desk.tick_fallback(activity, value)}
+            on.tick={edits.tick_fallback(activity, value)}
           />
         }
       </div>
@@ -199,7 +200,7 @@ view Route(part: Part, rate: Rate, route: ActivitySet) {
       class="small"
       aria-label="Argue only {names}, for {the_rate(rate)}"
       aria-pressed={is_chosen}
-      on.click={desk.argue_only(part, route)}
+      on.click={edits.argue_only(part, route)}
     >
       if is_chosen { "Chosen" } else { "Argue only this" }
     </button>
