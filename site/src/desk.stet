@@ -22,6 +22,78 @@ pub live is_unreadable = @store.is_unreadable
 
 pub fn new_id() -> Int { Random.below(1 << 50) }
 
+// Every change that loses nothing is saved here. app.stet claims that only three other functions
+// write to storage: remove, erase and bring_forward.
+fn save<E>(make_change: pure fn(edit Saved) fails E) fails E {
+  @store.change(saved => saved.apply(make_change))
+}
+
+fn Saved.apply<E>(edit self, make_change: pure fn(edit Saved) fails E) fails E {
+  // No evidence is lost. That's proved of each change that the page makes, including any new one.
+  claim loses_only(none, (old self).case, @case)
+
+  make_change(edit self)
+}
+
+pub fn open(case: Case) {
+  fresh = Saved { case, opening: new_id() }
+  save(saved => saved.open(fresh))
+}
+
+// A case that's already open, perhaps from another tab, is never replaced.
+fn Saved.open(edit self, fresh: Saved) {
+  claim identical(self, if (old self).case is none { fresh } else { old self })
+
+  if @case is none { self = fresh }
+}
+
+// The change is dropped if another tab has just put a different case in this one's place.
+pub fn change<E>(make_change: pure fn(edit Case) fails E) fails E {
+  shown = @opening
+  save(saved => {
+    if saved.opening == shown and edit saved.case is some(case) { make_change(edit case) }
+  })
+}
+
+// `opening` is the one that was shown when the adviser was asked.
+pub fn remove(opening: Int, removal: Removal) {
+  @store.change(saved => saved.remove(opening, removal))
+}
+
+fn Saved.remove(edit self, opening: Int, removal: Removal) {
+  claim loses_only(removal, (old self).case, @case)
+  claim if (old self).opening != opening { identical(self, old self) }
+
+  if @opening != opening { return }
+  if edit @case is some(case) {
+    match removal {
+      :statement(id) => case.evidence.remove_statement(id)
+      :document(id) => case.evidence.remove_document(id)
+    }
+  }
+}
+
+// This is the only way to close a case, so that its spare copies always go with it.
+pub fn erase(erased_opening: Int) {
+  @store.change(saved => saved.erase(erased_opening))
+  for place in [StorageArea.unsent, :local] {
+    for key in spare_keys(place) { _ = Storage.set(place, key, none) }
+  }
+
+  // An earlier release may have saved since. A copy of this case goes, and any other case opens.
+  if saved_in(:local)?.opening == erased_opening { _ = Storage.set(:local, case_key, none) }
+
+  // `area` needn't change, since the slot reads it only once. A slot in :unsent hears of a case
+  // that's moved there. One in :local goes on saving there, and the next page load moves that.
+  _ = bring_forward()
+}
+
+fn Saved.erase(edit self, opening: Int) {
+  claim identical(self, if (old self).opening == opening { Saved {} } else { old self })
+
+  if @opening == opening { self = Saved {} }
+}
+
 // Only :unsent outlasts a crash, and earlier releases used :local. This moves what they left there,
 // unless a case is already open, and gives the area that has the case. If a crash undoes the move,
 // it's made again, and the newer text that :unsent then puts back replaces it.
@@ -50,65 +122,4 @@ fn saved_in(area: StorageArea) -> Saved? {
 // The slot keeps spare copies of text that it couldn't read, and those are just as private.
 fn spare_keys(area: StorageArea) -> List<Text> {
   Storage.keys(area).filter(key => key.starts_with("{case_key}."))
-}
-
-// Every change that loses nothing is saved here. app.stet claims that only three other functions
-// write to storage: remove, erase and bring_forward.
-fn save<E>(make_change: pure fn(edit Saved) fails E) fails E {
-  @store.change(saved => saved.apply(make_change))
-}
-
-fn Saved.apply<E>(edit self, make_change: pure fn(edit Saved) fails E) fails E {
-  // No evidence is lost. That's proved of each change that the page makes, including any new one.
-  claim loses_only(none, (old self).case, @case)
-
-  make_change(edit self)
-}
-
-pub fn open(case: Case) {
-  fresh = Saved { case, opening: new_id() }
-  save(saved => saved.open(fresh))
-}
-
-// A case that's already open, perhaps from another tab, is never replaced.
-fn Saved.open(edit self, fresh: Saved) {
-  claim identical(self, if (old self).case is none { fresh } else { old self })
-
-  if @case is none { self = fresh }
-}
-
-// `opening` is the one that was shown when the adviser was asked.
-pub fn remove(opening: Int, removal: Removal) {
-  @store.change(saved => saved.remove(opening, removal))
-}
-
-fn Saved.remove(edit self, opening: Int, removal: Removal) {
-  claim loses_only(removal, (old self).case, @case)
-  claim if (old self).opening != opening { identical(self, old self) }
-
-  if @opening != opening { return }
-  match removal {
-    :statement(id) => if edit @case is some(case) { case.evidence.remove_statement(id) }
-    :document(id) => if edit @case is some(case) { case.evidence.remove_document(id) }
-    :whole_case => self = Saved {}
-  }
-}
-
-pub fn erase(erased_opening: Int) {
-  remove(erased_opening, :whole_case)
-  for place in [StorageArea.unsent, :local] {
-    for key in spare_keys(place) { _ = Storage.set(place, key, none) }
-  }
-
-  // An earlier release may have saved since. A copy of this case goes, and any other case opens.
-  if saved_in(:local)?.opening == erased_opening { _ = Storage.set(:local, case_key, none) }
-  _ = bring_forward()
-}
-
-// The change is dropped if another tab has just put a different case in this one's place.
-pub fn change<E>(make_change: pure fn(edit Case) fails E) fails E {
-  shown = @opening
-  save(saved => {
-    if saved.opening == shown and edit saved.case is some(case) { make_change(edit case) }
-  })
 }

@@ -69,7 +69,18 @@ test "it stays where it is while there's no room to move it" {
   expect_erasing_to_last(tab)
 }
 
-test "one that can't be read is reported, and goes with the next erasing" {
+test "a tab that had no room goes on saving after an erasing, and the next load moves its case" {
+  tab = open_after_earlier_release(as_saved(rosa()), is_full: true)
+  tab.set_storage_full(false)
+  close_case(tab)
+  tab.click("Start a case")
+  tab.type("Reference", "R-2")
+  expect tab.stored_keys(:local) == ["appeal"]
+  tab.reload()
+  expect tab.value("Reference") == "R-2" and tab.stored_keys(:local) == []
+}
+
+test "an earlier case that can't be read is reported, and goes with the next erasing" {
   tab = open_after_earlier_release("Rosa Whitlock, damaged")
   expect tab.texts(css(".alert"))
     == ["The case that was saved in this browser couldn’t be read. Open a copy if you have one."]
