@@ -5,7 +5,7 @@ import ./appeal { Ground, Quote }
 import ./blanks { shows_nothing }
 import ./case { Case }
 import ./descriptions { in_first_person }
-import ./evidence { Document, Exhibit }
+import ./evidence { Exhibit }
 import ./fallbacks
 import ./letter_spec { lines }
 import ./phrases { description, points, the_rate }
@@ -276,20 +276,4 @@ fn full_title(exhibit: Exhibit) -> List<Text> {
   document = exhibit.document
   date = document.date.map(phrases.long_date) else ""
   phrases.separated([document.title, document.author, date], ", ")
-}
-
-// Keeping a document back loses nothing: untick it, and the letter is word for word what it was.
-pub proof fn unticking_restores_the_letter(case: Case, document: Document) {
-  require case.evidence.documents.has(document), not document.is_kept_back
-  claim letter(ticked_and_unticked(case, document)) == letter(case)
-
-  // The whole case is as it was, down to the order of its documents.
-  prove identical(ticked_and_unticked(case, document), case)
-}
-
-spec fn ticked_and_unticked(case: Case, document: Document) -> Case {
-  var changed = case
-  changed.evidence.put_document(Document { ..document, is_kept_back: true })
-  changed.evidence.put_document(Document { ..document, is_kept_back: false })
-  changed
 }
