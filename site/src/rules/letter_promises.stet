@@ -164,10 +164,16 @@ pub proof fn the_figures_add_up(case: Case, part: Part, rate: Rate, grounds: [Gr
       }
     }
 
+    prove every activity: Activity {
+      if route.has(activity) {
+        scoring.gain(case, activity) > scoring.rescored(case, part, route) - part.threshold(rate)
+      }
+    } by {
+      scoring.dropping(case, part, route, activity)
+    }
+
     prove every ground in grounds_in(route, in_part) {
       gained(ground) > scoring.rescored(case, part, route) - part.threshold(rate)
-    } by {
-      scoring.dropping(case, part, route, ground.activity)
     }
   }
 }
