@@ -30,6 +30,18 @@ test "an adviser goes from a blank form to a letter" {
   expect tab.has_text(css(".letter"), "I should have 9 points, which means the lower rate.")
 }
 
+test "the README's example runs as shown" {
+  tab = example_at("Findings")
+  expect tab.texts(css("tbody tr:first-child :is(a, .gain, .badge, .effect)"))
+    == ["Cooking", "+3", "Backed", "Could raise the award"]
+  tab.click("Routes")
+  tab.click("Argue only Cooking + Washing, for the lower rate")
+  tab.click("Appeal")
+  expect tab.is_visible(
+    "Daily living: the decision gave me 6 points, which means no award. On grounds 1 and 2, with the other findings unchanged, I should have 11 points, which means the lower rate. The 10 points for the lower rate are reached by grounds 1 and 2 together."
+  )
+}
+
 test "an address with an unknown step shows the first" {
   tab = blank_case()
   tab.visit("/?step=nonsense")
